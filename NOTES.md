@@ -1,0 +1,22 @@
+# Notes
+
+## Open questions about the spec
+1. **Is a pharmacy "open on that date" if it only finishes the night before, as from 00:00 to 08:00?**
+   Taken as yes, since one open minute makes the sentence true. But that's no help to someone who
+   reads the page at noon. So a suggestion always shows its hours on that date, and such a one is
+   followed by the nearest pharmacy that opens later that day.
+2. **Is such a date a "closed day" for the pharmacy itself?** Taken as yes: a closed day is a date on
+   which no opening and no duty begins. Its own last hours of the night aren't an alternative.
+3. **Does the editor give a travel time for every pair of towns?** Taken as no. A time holds in both
+   directions, and the quickest chain of them counts, even where a slower direct one is given.
+
+## Rules that must always hold
+1. A printed schedule gives back exactly the minutes that the editor supplied, including duty that
+   runs past midnight.
+2. All four editions state the same facts.
+3. Nobody is sent to a pharmacy that's shut on that date.
+4. No pharmacy that's open on that date is nearer than the one suggested.
+5. Every closed day has an alternative, or says that none can be reached.
+6. A run that fails leaves the published pages as they were.
+
+## Other rules
