@@ -1,0 +1,55 @@
+// When one pharmacy is open, day by day through a year. This is what a printed schedule has to give
+// back, and what alternatives are chosen from.
+
+import ./hours { Hours, Minute, Span, covers, midnight }
+import ./year { Day }
+
+pub data Calendar {
+  carried_over: Minute,  // Until when the last night of the year before lasts, or else 0.
+  regular: List<Hours>,  // For each day.
+  duty: List<Hours>,     // For each day, in addition to the regular hours.
+} where regular.size == duty.size
+
+spec fn Calendar.begun_on_covers(self, day: Int, minute: Int) -> Bool {
+  0 <= day < @regular.size and (covers(@regular[day], minute) or covers(@duty[day], minute))
+}
+
+// Whether the door is open at this time of day on this date.
+pub spec fn Calendar.is_open_at(self, day: Int, minute: Int) -> Bool {
+  0 <= minute < midnight
+    and (@begun_on_covers(day, minute)
+      or @begun_on_covers(day - 1, midnight + minute)
+      or (day == 0 and minute < @carried_over))
+}
+
+// Until when the night before this date lasts, or else 0.
+fn Calendar.night_ends(self, day: Day) -> Minute {
+  if day == 0 { return @carried_over }
+  max(hours.overrun(@regular[day - 1]), hours.overrun(@duty[day - 1]))
+}
+
+// Whether an opening or a duty begins on this date. If none does, it's a closed day.
+pub fn Calendar.opens_on(self, day: Day) -> Bool {
+  not @regular[day].is_empty() or not @duty[day].is_empty()
+}
+
+pub fn Calendar.is_open_on(self, day: Day) -> Bool {
+  require day < @regular.size
+  claim result == any minute in 0..midnight { @is_open_at(day, minute) }
+
+  prove if @regular[day].size > 0 { @is_open_at(day, @regular[day][0].start) }
+  prove if @duty[day].size > 0 { @is_open_at(day, @duty[day][0].start) }
+  prove if @night_ends(day) > 0 { @is_open_at(day, 0) }
+  @opens_on(day) or @night_ends(day) > 0
+}
+
+// Returns the open minutes of this date alone, from 00:00 to 24:00.
+pub fn Calendar.hours_on(self, day: Day) -> Hours {
+  claim every minute: Int { covers(result, minute) == @is_open_at(day, minute) }
+
+  var spans =
+    (@regular[day] + @duty[day]).map(span => Span { ..span, end: min(span.end, midnight) })
+  night_ends = @night_ends(day)
+  if night_ends > 0 { spans.push(Span { start: 0, end: night_ends }) }
+  hours.merged(spans)
+}

@@ -1,0 +1,93 @@
+// The hours of one day, by the clock on the wall. An opening belongs to the day on which it begins,
+// so its minutes are counted from that day's midnight, and go on past 1,440 into the next day.
+
+pub const midnight = 1440
+pub const noon = 720
+
+// A time of day, from 00:00 to 23:59.
+pub type Minute = Int where 0 <= it < midnight
+
+// One unbroken opening. It includes the minute `start`, and not the minute `end`.
+pub data Span { start: Minute, end: Int } where start < end < 2 * midnight
+
+// A day with no spans is closed.
+pub type Hours = List<Span>
+
+pub spec fn covers(spans: [Span], minute: Int) -> Bool {
+  any span in spans { span.start <= minute < span.end }
+}
+
+// Returns the same minutes in order, in as few spans as possible, so that equal hours compare
+// equal.
+pub fn merged(spans: [Span]) -> Hours {
+  claim every minute: Int { covers(result, minute) == covers(spans, minute) }
+  claim every at in 1..result.size { result[at - 1].end < result[at].start }
+
+  sorted = spans.sorted_by(each => each.start)
+  var joined = List<Span>()
+  for at, span in sorted {
+    invariant every minute: Int { covers(joined, minute) == covers(sorted[..at], minute) }
+    invariant every i in 1..joined.size { joined[i - 1].end < joined[i].start }
+    invariant if joined.size > 0 {
+      at > 0 and joined[joined.size - 1].start <= sorted[at - 1].start
+    }
+
+    if joined.last() is some(last) and span.start <= last.end {
+      joined[joined.size - 1] = Span { start: last.start, end: max(last.end, span.end) }
+    } else {
+      joined.push(span)
+    }
+  }
+
+  joined
+}
+
+// Returns the time on the next day until which these hours last, or 0 if they end by midnight.
+pub fn overrun(spans: [Span]) -> Minute {
+  claim every minute in 0..midnight { (minute < result) == covers(spans, midnight + minute) }
+
+  var until: Minute = 0
+  for span in spans { until = max(until, span.end - midnight) }
+  until
+}
+
+// Reads hours as the editor writes them: "closed", or spans such as "08:00-12:00 13:30-18:30". A
+// span that doesn't end after it starts ends on the next day.
+pub fn parse(text: Str) -> Hours? {
+  if text == "closed" { return [] }
+
+  var spans = List<Span>()
+  for word in text.replace(",", " ").replace("–", "-").words() {
+    (first, some(second)) = word.cut('-') else return none
+    start = try Minute.of(try parse_time(first))
+    end = try parse_time(second)
+    spans.push(Span { start, end: if end > start { end } else { end + midnight } })
+  }
+
+  if spans.is_empty() { none } else { merged(spans) }
+}
+
+fn parse_time(text: Str) -> Int? {
+  (hour, some(minute)) = text.cut(':') else return none
+  if hour.size > 2 or minute.size != 2 { return none }
+  clock_time(Int(try hour.parse_digits(10)), Int(try minute.parse_digits(10)))
+}
+
+// Returns the minutes since midnight of a time from 00:00 to 24:00.
+pub fn clock_time(hour: Int, minute: Int) -> Int? {
+  claim if result is some(time) { 0 <= time <= midnight }
+
+  is_valid = (0 <= hour < 24 and 0 <= minute < 60) or (hour == 24 and minute == 0)
+  if is_valid { hour * 60 + minute } else { none }
+}
+
+// Writes hours as `parse` reads them.
+pub fn format(spans: [Span]) -> Text {
+  if spans.is_empty() { return "closed" }
+  spans.map(span => "{format_time(span.start)}-{format_time(span.end)}").join(" ")
+}
+
+fn format_time(minute: Int) -> Text {
+  time = if minute > midnight { minute - midnight } else { minute }
+  "{(time / 60).zero_pad(2)}:{(time % 60).zero_pad(2)}"
+}
