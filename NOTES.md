@@ -20,3 +20,7 @@
 6. A run that fails leaves the published pages as they were.
 
 ## Other rules
+- Hours are by the clock on the wall, so the two nights on which the clocks change are like any other.
+- An opening belongs to the day on which it begins, and runs to its end even into a holiday.
+- A row that closes a weekday also closes a holiday that falls on it, unless a row for the same
+  period or a shorter one gives holiday hours.

@@ -1,6 +1,11 @@
 // Shorthand that several modules' tests share.
 
+import time { Date }
 import ./hours { Hours }
+import ./timetable { Days, Duty, Period, Row }
+import ./year { Day, Year }
+
+pub const this_year = Year { number: 2027 }
 
 pub fn hours_of(text: Str) -> Hours { hours.parse(text) else panic("a test's hours are valid") }
 
@@ -21,3 +26,28 @@ pub table Sample | text: Str {
 pub fn Sample.hours(self) -> Hours { hours_of(@text) }
 
 pub fn week_of(samples: [Sample; 7]) -> List<Hours> { samples.map(sample => sample.hours()) }
+
+pub fn date_of(text: Str) -> Date { Date.parse(text) else panic("a test's date is valid") }
+
+// Takes a date of this year, such as "12-24".
+pub fn day_of(text: Str) -> Day {
+  this_year.day_of(date_of("2027-{text}")) else panic("it's in this year")
+}
+
+// Takes a date, or two with ".." between them.
+fn period_of(text: Str) -> Period {
+  (first, last) = text.cut_text("..")
+  Period { first: date_of(first), last: date_of(last else first) }
+}
+
+pub fn row(days: Str, open: Str, period: Str = "") -> Row {
+  Row {
+    period: if period.is_empty() { none } else { period_of(period) },
+    days: Days.parse(days) else panic("a test's days are valid"),
+    hours: hours_of(open),
+  }
+}
+
+pub fn duty(period: Str, open: Str) -> Duty {
+  Duty { period: period_of(period), hours: hours_of(open) }
+}

@@ -1,0 +1,130 @@
+// What the editor supplies for one pharmacy, and the calendar that follows from it.
+
+import time { Date }
+import ./calendar { Calendar }
+import ./hours { Hours }
+import ./week { Week }
+import ./year { Day, Weekday, Year, weekday_of }
+
+// It includes both dates.
+pub data Period { first: Date, last: Date } where first <= last
+
+fn Period.has(self, date: Date) -> Bool { @first <= date <= @last }
+
+fn Period.is_inside(self, outer: Period) -> Bool {
+  self != outer and outer.has(@first) and outer.has(@last)
+}
+
+// The days that a row names. A holiday counts as a day of its own, and not as its weekday.
+pub data Days { weekdays: List<Weekday>, holidays: Bool = false }
+
+// Reads days such as "mon-wed fri", "sun holiday" or "daily", which includes holidays.
+pub fn Days.parse(text: Str) -> Days? {
+  if text == "daily" { return Days { weekdays: copy Weekday.all, holidays: true } }
+  if text.is_blank() { return none }
+
+  var days = Days { weekdays: [] }
+  for word in text.replace(",", " ").replace("–", "-").words() {
+    if word == "holiday" {
+      days.holidays = true
+      continue
+    }
+
+    (from, to) = word.cut('-')
+    first = Int(try Weekday.from_name(from))
+    last = Int(try Weekday.from_name(to else from))
+    for step in 0..=(last - first).floor_mod(7) {
+      days.weekdays.push_unique(Weekday.all[(first + step) % 7])
+    }
+  }
+
+  if days.holidays or not days.weekdays.is_empty() { days } else { none }
+}
+
+// A row of weekly hours, or with a period, a seasonal change.
+pub data Row { period: Period?, days: Days, hours: Hours }
+
+// Whether both rows name the same day, and neither is the narrower one.
+pub fn Row.clashes_with(self, other: Row) -> Bool {
+  shares_day = (@days.holidays and other.days.holidays)
+    or @days.weekdays.any(day => other.days.weekdays.has(day))
+  shares_day and match (@period, other.period) {
+    (none, none) => true
+    (some(a), some(b)) =>
+      a.first <= b.last and b.first <= a.last and not a.is_inside(b) and not b.is_inside(a)
+    else => false
+  }
+}
+
+fn Row.is_in_force(self, date: Date) -> Bool { @period is not some(period) or period.has(date) }
+
+// A row that closes a weekday closes a holiday on it too, or a pharmacy that's away for two weeks
+// would still be listed with its holiday hours.
+pub fn Row.applies_on(self, date: Date, is_holiday: Bool) -> Bool {
+  if not @is_in_force(date) { return false }
+  names_weekday = @days.weekdays.has(weekday_of(date))
+  if is_holiday { @days.holidays or (names_weekday and @hours.is_empty()) } else { names_weekday }
+}
+
+// Of the rows that apply, the one with the lowest rank counts.
+fn Row.rank(self) -> (Int, Bool) {
+  length = @period.map(period => time.days_between(period.first, period.last)) else Int.max_value()
+  (length, not @days.holidays)
+}
+
+// Duty that begins on each date of a period.
+pub data Duty { period: Period, hours: Hours }
+
+pub data Timetable { rows: List<Row> = [], duties: List<Duty> = [], holidays: Set<Date> = Set() }
+
+fn Timetable.hours_where(self, applies: fn(Row) -> Bool) -> Hours {
+  var chosen: read Row? = none
+  for row in @rows {
+    if applies(row) and (chosen is not some(best) or row.rank() < best.rank()) { chosen = row }
+  }
+
+  chosen?.hours else []  // A day that no row names is closed.
+}
+
+fn Timetable.regular_on(self, date: Date) -> Hours {
+  is_holiday = @holidays.has(date)
+  @hours_where(row => row.applies_on(date, is_holiday))
+}
+
+fn Timetable.duty_on(self, date: Date) -> Hours {
+  hours.merged(@duties.filter(duty => duty.period.has(date)).flat_map(duty => duty.hours))
+}
+
+pub fn Timetable.calendar(self, year: Year) -> Calendar {
+  claim result.regular.size == year.size()
+
+  Calendar {
+    carried_over: hours.overrun(@regular_on(year.eve()) + @duty_on(year.eve())),
+    regular: year.days().map(day => @regular_on(year.date(day))),
+    duty: year.days().map(day => @duty_on(year.date(day))),
+  }
+}
+
+// Consecutive days on which the same rows are in force, and the week that those rows give.
+pub data Stretch { days: List<Day>, week: Week }
+
+// Splits the year wherever a row comes into force or ends.
+pub fn Timetable.stretches(self, year: Year) -> List<Stretch> {
+  var found = List<Stretch>()
+  for day in year.days() {
+    date = year.date(day)
+    is_new =
+      day == 0 or @rows.any(row => row.is_in_force(date) != row.is_in_force(year.date(day - 1)))
+    if is_new {
+      week = Weekday.all.map(weekday => {
+        @hours_where(row => row.is_in_force(date) and row.days.weekdays.has(weekday))
+      })
+
+      found.push(Stretch { days: [], week })
+    }
+
+    found[found.size - 1].days.push(day)
+  }
+
+  found
+}
