@@ -2,8 +2,8 @@
 
 import time { Date }
 import ./hours { Hours }
-import ./timetable { Days, Duty, Period, Row }
-import ./year { Day, Year }
+import ./timetable { Days, Duty, Period, Row, Timetable }
+import ./year { Day, Weekday, Year }
 
 pub const this_year = Year { number: 2027 }
 
@@ -50,4 +50,41 @@ pub fn row(days: Str, open: Str, period: Str = "") -> Row {
 
 pub fn duty(period: Str, open: Str) -> Duty {
   Duty { period: period_of(period), hours: hours_of(open) }
+}
+
+// A period that may begin before this year, or end after it.
+pub data SamplePeriod { start: Int, length: u8 } where -20 <= start < 370
+
+fn SamplePeriod.period(self) -> Period {
+  first = this_year.date(0).day_number() + @start
+  Period { first: Date.from_day_number(first), last: Date.from_day_number(first + @length) }
+}
+
+pub data SampleTimetable {
+  week: [Sample; 7],
+  on_holidays: Sample,
+  seasons: List<(SamplePeriod, [Bool; 8], Sample)>,
+  duties: List<(SamplePeriod, Sample)>,
+  holidays: List<Day>,
+} where seasons.size <= 4 and duties.size <= 4
+
+pub fn SampleTimetable.timetable(self) -> Timetable {
+  var rows = Weekday.all.map(day => {
+    Row { period: none, days: Days { weekdays: [day] }, hours: @week[Int(day)].hours() }
+  })
+
+  rows.push(row("holiday", @on_holidays.text))
+  for (dates, named, sample) in @seasons {
+    days = Days { weekdays: Weekday.all.filter(day => named[Int(day)]), holidays: named[7] }
+    rows.push(Row { period: dates.period(), days, hours: sample.hours() })
+  }
+
+  Timetable {
+    rows,
+    duties: @duties.map(((dates, sample)) => Duty {
+      period: dates.period(),
+      hours: sample.hours(),
+    }),
+    holidays: Set.of(@holidays.map(day => this_year.date(day))),
+  }
 }

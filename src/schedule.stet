@@ -1,0 +1,183 @@
+// A pharmacy's year as it's printed: a usual week, its seasons, single dates and duty. It's the
+// same in every language.
+
+import ./calendar { Calendar }
+import ./hours { Hours, Minute }
+import ./timetable { Stretch, Timetable }
+import ./week { Clause, Week }
+import ./year { Day, Weekday, Year, runs }
+
+// On these dates, the weekdays that the clauses name have other hours than usual.
+pub data Season { days: List<Day>, clauses: List<Clause> }
+
+pub data Weekly { usual: List<Clause> = [], seasons: List<Season> = [] }
+
+// Hours for a list of dates, whatever their weekdays are.
+pub data Dated { days: List<Day>, hours: Hours }
+
+pub data Schedule {
+  weekly: Weekly = Weekly {},
+  holidays: List<Dated> = [],  // These and `other_dates` replace the weekly hours.
+  other_dates: List<Dated> = [],
+  duties: List<Dated> = [],  // These add to them.
+  carried_over: Minute = 0,
+}
+
+fn Weekly.hours_on(self, year: Year, day: Day) -> Hours {
+  weekday = year.weekday(day)
+  season = @seasons.first_where(each => each.days.has(day))
+  if season is some(found) and week.hours_on(found.clauses, weekday) is some(open) { return open }
+  week.hours_on(@usual, weekday) else []
+}
+
+fn Weekly.expand(self, year: Year) -> List<Hours> {
+  claim result.size == year.size()
+
+  year.days().map(day => @hours_on(year, day))
+}
+
+fn look_up(lines: [Dated], day: Day) -> Hours? {
+  lines.first_where(line => line.days.has(day))?.hours
+}
+
+// What a schedule means.
+pub fn Schedule.expand(self, year: Year) -> Calendar {
+  weekly = @weekly.expand(year)
+  Calendar {
+    carried_over: @carried_over,
+    regular: year.days().map(day => {
+      look_up(@other_dates, day) else look_up(@holidays, day) else weekly[day]
+    }),
+    duty: year.days().map(day => look_up(@duties, day) else []),
+  }
+}
+
+// Returns a short schedule that means exactly what the timetable does. Seasons are chosen by rules
+// of thumb, but can't make it wrong, since `complete` lists whatever dates they miss.
+pub fn condense(timetable: Timetable, year: Year) -> Schedule {
+  claim result.expand(year) == timetable.calendar(year)
+
+  calendar = timetable.calendar(year)
+  holidays = year.days().filter(day => timetable.holidays.has(year.date(day)))
+  complete(
+    choose_weekly(timetable.stretches(year), calendar, holidays, year),
+    calendar,
+    holidays,
+    year,
+  )
+}
+
+// Adds the dates on which `weekly` is wrong, and the duty.
+fn complete(take weekly: Weekly, calendar: Calendar, holidays: [Day], year: Year) -> Schedule {
+  require calendar.regular.size == year.size()
+  claim result.expand(year) == calendar
+
+  stated = weekly.expand(year)
+  wrong = year.days().filter(day => stated[day] != calendar.regular[day])
+
+  // A fortnight's closure is one range, which doesn't stop for a Sunday or a holiday.
+  listed = bridged(wrong.filter(day => not holidays.has(day)), (gap, next) => {
+    calendar.regular[gap] == calendar.regular[next]
+      and calendar.regular[gap] == calendar.regular[gap - 1]
+  })
+
+  Schedule {
+    weekly,
+    holidays: group(wrong.filter(day => not listed.has(day)), calendar.regular),
+    other_dates: group(listed, calendar.regular),
+    duties: group(year.days().filter(day => not calendar.duty[day].is_empty()), calendar.duty),
+    carried_over: calendar.carried_over,
+  }
+}
+
+// Fills each gap in these ascending days if all of its days pass `may_join`, which is also given
+// the day after the gap.
+fn bridged(days: [Day], may_join: fn(Day, Day) -> Bool) -> List<Day> {
+  var joined = List<Day>()
+  for day in days {
+    if joined.last() is some(last) {
+      var from = day
+      while from > last + 1 and may_join(from - 1, day) { from -= 1 }
+      if from == last + 1 {
+        for gap in from..day { joined.push(gap) }
+      }
+    }
+
+    joined.push(day)
+  }
+
+  joined
+}
+
+// Makes one line for each of the hours that these days have.
+fn group(days: [Day], open: [Hours]) -> List<Dated> {
+  claim every day: Day {
+    if days.has(day) { look_up(result, day) == open[day] } else { look_up(result, day) is none }
+  }
+
+  var kinds = List<Hours>()
+  for at, day in days {
+    invariant every earlier in days[..at] { kinds.has(open[earlier]) }
+
+    kinds.push_unique(open[day])
+  }
+
+  lines = kinds.map(kind => Dated { days: days.filter(day => open[day] == kind), hours: kind })
+  prove every line in lines {
+    every day in line.days { days.has(day) and open[day] == line.hours }
+  }
+
+  prove every day in days {
+    any line in lines { line.days.has(day) }
+  }
+
+  lines
+}
+
+// The commonest week is the usual one. Each other week becomes a season if that's shorter than
+// listing its dates.
+fn choose_weekly(stretches: [Stretch], calendar: Calendar, holidays: [Day], year: Year) -> Weekly {
+  var days_by_week = Map<Week, List<Day>>()
+  for stretch in stretches {
+    days_by_week.get_or_insert(stretch.week, []).extend(stretch.days)
+  }
+
+  by_size = days_by_week.entry_list().sorted_by(entry => -entry.value.size)
+  usual = by_size[0]
+  var best = Weekly { usual: week.condense(usual.key, Weekday.all) }
+  var best_length = complete(best, calendar, holidays, year).length()
+  var taken = Set.of(usual.value)
+  for entry in by_size[1..] {
+    if entry.value.any(day => taken.has(day)) { continue }
+    changed = entry.value
+      .map(day => year.weekday(day))
+      .filter(weekday => entry.key[Int(weekday)] != usual.key[Int(weekday)])
+    if changed.is_empty() { continue }
+
+    // A season goes on through a break of less than a week, such as a date with hours of its own.
+    days = bridged(entry.value, (gap, next) => next - gap < 7 and not taken.has(gap))
+    season = Season { days, clauses: week.condense(entry.key, changed) }
+    trial = Weekly { ..best, seasons: (best.seasons + [season]).sorted_by(each => each.days[0]) }
+    length = complete(trial, calendar, holidays, year).length()
+    if length < best_length {
+      best = trial
+      best_length = length
+      taken.extend(season.days)
+    }
+  }
+
+  best
+}
+
+// A date is two words, and a range is two dates.
+fn dates_length(days: [Day]) -> Int {
+  runs(days).sum(((first, last)) => if first == last { 2 } else { 4 })
+}
+
+// The words in the lines that depend on the choice of seasons.
+fn Schedule.length(self) -> Int {
+  @weekly.seasons.sum(each => dates_length(each.days) + each.clauses.sum(clause => clause.length()))
+    + (@holidays + @other_dates).sum(
+      line => dates_length(line.days) + week.hours_length(line.hours)
+    )
+}
