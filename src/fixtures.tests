@@ -2,6 +2,7 @@
 
 import time { Date }
 import ./hours { Hours }
+import ./phrases { Language, Phrases }
 import ./timetable { Days, Duty, Period, Row, Timetable }
 import ./year { Day, Weekday, Year }
 
@@ -87,4 +88,15 @@ pub fn SampleTimetable.timetable(self) -> Timetable {
     }),
     holidays: Set.of(@holidays.map(day => this_year.date(day))),
   }
+}
+
+pub const example = embed "../example/"
+
+pub fn example_file(name: Str) -> Text {
+  file = example.first_where(each => each.0 == name) else panic("the example has that file")
+  file.1.utf8() else panic("the example is UTF-8")
+}
+
+pub fn phrases_of(language: Language) -> Phrases {
+  Phrases.parse(language, example_file(language.file()))
 }

@@ -1,0 +1,41 @@
+phrase,text
+mon,Montag
+tue,Dienstag
+wed,Mittwoch
+thu,Donnerstag
+fri,Freitag
+sat,Samstag
+sun,Sonntag
+daily,täglich
+weekday_range,{from}–{to}
+jan,Januar
+feb,Februar
+mar,März
+apr,April
+may,Mai
+jun,Juni
+jul,Juli
+aug,August
+sep,September
+oct,Oktober
+nov,November
+dec,Dezember
+first_of_month,1.
+day_of_month,{number}.
+day_range,{from}–{to}
+date,{days} {month}
+date_range,{from} bis {to}
+time,{hour}:{minute}
+closed,geschlossen
+span,{from}–{to}
+overnight,{from}–{to} am Folgetag
+opens_at,({days} ab {time})
+closes_at,({days} bis {time})
+no_morning,ausser {days} vormittags
+no_afternoon,ausser {days} nachmittags
+clause,{days} {hours}
+season,{dates}: {clauses}
+holidays,Feiertage ({dates}): {hours}
+other_dates,{dates}: {hours}
+duty,Notfalldienst {hours}: {dates}
+carried_over,{date}: von der Vornacht her bis {time} geöffnet

@@ -1,0 +1,41 @@
+phrase,text
+mon,lundi
+tue,mardi
+wed,mercredi
+thu,jeudi
+fri,vendredi
+sat,samedi
+sun,dimanche
+daily,tous les jours
+weekday_range,du {from} au {to}
+jan,janvier
+feb,février
+mar,mars
+apr,avril
+may,mai
+jun,juin
+jul,juillet
+aug,août
+sep,septembre
+oct,octobre
+nov,novembre
+dec,décembre
+first_of_month,1er
+day_of_month,{number}
+day_range,{from}–{to}
+date,{days} {month}
+date_range,du {from} au {to}
+time,{hour}h{minute}
+closed,fermé
+span,{from}–{to}
+overnight,{from}–{to} le lendemain
+opens_at,({days} dès {time})
+closes_at,({days} jusqu’à {time})
+no_morning,sauf {days} matin
+no_afternoon,sauf {days} après-midi
+clause,{days} {hours}
+season,{dates} : {clauses}
+holidays,jours fériés ({dates}) : {hours}
+other_dates,{dates} : {hours}
+duty,service de garde {hours} : {dates}
+carried_over,{date} : ouvert depuis la veille jusqu’à {time}

@@ -1,0 +1,41 @@
+phrase,text
+mon,lunedì
+tue,martedì
+wed,mercoledì
+thu,giovedì
+fri,venerdì
+sat,sabato
+sun,domenica
+daily,tutti i giorni
+weekday_range,da {from} a {to}
+jan,gennaio
+feb,febbraio
+mar,marzo
+apr,aprile
+may,maggio
+jun,giugno
+jul,luglio
+aug,agosto
+sep,settembre
+oct,ottobre
+nov,novembre
+dec,dicembre
+first_of_month,1°
+day_of_month,{number}
+day_range,{from}–{to}
+date,{days} {month}
+date_range,{from} – {to}
+time,{hour}.{minute}
+closed,chiuso
+span,{from}–{to}
+overnight,{from}–{to} del giorno dopo
+opens_at,({days} dalle {time})
+closes_at,({days} fino alle {time})
+no_morning,tranne {days} mattina
+no_afternoon,tranne {days} pomeriggio
+clause,{days} {hours}
+season,{dates}: {clauses}
+holidays,giorni festivi ({dates}): {hours}
+other_dates,{dates}: {hours}
+duty,servizio di turno {hours}: {dates}
+carried_over,{date}: aperto dalla notte precedente fino alle {time}

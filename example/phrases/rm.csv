@@ -1,0 +1,41 @@
+phrase,text
+mon,glindesdi
+tue,mardi
+wed,mesemna
+thu,gievgia
+fri,venderdi
+sat,sonda
+sun,dumengia
+daily,mintga di
+weekday_range,{from}–{to}
+jan,da schaner
+feb,da favrer
+mar,da mars
+apr,d’avrigl
+may,da matg
+jun,da zercladur
+jul,da fanadur
+aug,d’avust
+sep,da settember
+oct,d’october
+nov,da november
+dec,da december
+first_of_month,1.
+day_of_month,{number}
+day_range,{from}–{to}
+date,{days} {month}
+date_range,{from} fin {to}
+time,{hour}:{minute}
+closed,serrà
+span,{from}–{to}
+overnight,{from}–{to} il di suenter
+opens_at,({days} a partir da las {time})
+closes_at,({days} fin las {time})
+no_morning,cun excepziun da {days} avantmezdi
+no_afternoon,cun excepziun da {days} suentermezdi
+clause,{days} {hours}
+season,{dates}: {clauses}
+holidays,firads ({dates}): {hours}
+other_dates,{dates}: {hours}
+duty,servetsch da pichet {hours}: {dates}
+carried_over,{date}: avert da la notg avant fin las {time}
