@@ -100,3 +100,22 @@ pub fn example_file(name: Str) -> Text {
 pub fn phrases_of(language: Language) -> Phrases {
   Phrases.parse(language, example_file(language.file()))
 }
+
+// A timetable that needs every kind of line.
+pub fn village_timetable() -> Timetable {
+  Timetable {
+    rows: [
+      row("mon-wed fri", "08:00-12:00 13:30-18:30"),
+      row("thu", "08:00-12:00"),
+      row("sat", "08:00-16:00"),
+      row("sat", "closed", "2027-07-01..2027-08-31"),
+      row("daily", "08:00-14:00", "2027-12-24"),
+    ],
+    duties: [
+      duty("2026-12-31..2027-01-02", "18:30-08:00"),
+      duty("2027-01-11..2027-01-17", "18:30-08:00"),
+      duty("2027-06-28..2027-07-04", "18:30-08:00"),
+    ],
+    holidays: Set.of([date_of("2027-01-01"), date_of("2027-05-06"), date_of("2027-05-17")]),
+  }
+}
