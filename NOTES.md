@@ -7,8 +7,9 @@
    followed by the nearest pharmacy that opens later that day.
 2. **Is such a date a "closed day" for the pharmacy itself?** Taken as yes: a closed day is a date on
    which no opening and no duty begins. Its own last hours of the night aren't an alternative.
-3. **Does the editor give a travel time for every pair of towns?** Taken as no. A time holds in both
-   directions, and the quickest chain of them counts, even where a slower direct one is given.
+3. **Does the editor give a travel time for every pair of towns?** Taken as no. A time holds for the
+   way back too, unless that has its own. The quickest chain of journeys counts, even where a slower
+   direct one is given.
 
 ## Rules that must always hold
 1. A printed schedule gives back exactly the minutes that the editor supplied, including duty that
@@ -24,3 +25,5 @@
 - An opening belongs to the day on which it begins, and runs to its end even into a holiday.
 - A row that closes a weekday also closes a holiday that falls on it, unless a row for the same
   period or a shorter one gives holiday hours.
+- A dated row whose weekdays don't occur in its period, or only as holidays, is refused as a slip.
+- A run stops at the first mistake in the files, and names its file and line.

@@ -60,10 +60,21 @@ fn Row.is_in_force(self, date: Date) -> Bool { @period is not some(period) or pe
 
 // A row that closes a weekday closes a holiday on it too, or a pharmacy that's away for two weeks
 // would still be listed with its holiday hours.
-pub fn Row.applies_on(self, date: Date, is_holiday: Bool) -> Bool {
+fn Row.applies_on(self, date: Date, is_holiday: Bool) -> Bool {
   if not @is_in_force(date) { return false }
   names_weekday = @days.weekdays.has(weekday_of(date))
   if is_holiday { @days.holidays or (names_weekday and @hours.is_empty()) } else { names_weekday }
+}
+
+// Whether a row names weekdays, and yet applies on no date of its period, which has to be a slip.
+pub fn Row.is_idle(self, holidays: Set<Date>) -> Bool {
+  period = @period else return false
+  for number in Int(period.first.day_number())..=period.last.day_number() {
+    date = Date.from_day_number(number)
+    if @days.weekdays.is_empty() or @applies_on(date, holidays.has(date)) { return false }
+  }
+
+  true
 }
 
 // Of the rows that apply, the one with the lowest rank counts.

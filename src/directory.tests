@@ -1,0 +1,71 @@
+import ./fixtures { date_of, example_file }
+
+fn with_row(file: Str, row: Str) -> Directory {
+  Directory.load(name => if name == file {
+    "{example_file(name)}{row}\n"
+  } else {
+    example_file(name)
+  })
+}
+
+test "a town has its own name wherever a language gives no other" {
+  expect with_row("", "").towns[2].names == ["Ilanz", "Ilanz", "Ilanz", "Glion"]
+}
+
+test "a holiday holds in the country, a canton or a town" {
+  pharmacies = with_row("", "").pharmacies
+  keeping = ["2027-08-01", "2027-03-26", "2027-03-19"].map(date => {
+    pharmacies
+      .filter(each => each.timetable.holidays.has(date_of(date)))
+      .map(each => each.id)
+      .join(" ")
+  })
+
+  expect keeping[0] == "calanda plessur rein oberalp viamala castelli"
+  expect keeping[1] == "calanda plessur rein oberalp viamala"
+  expect keeping[2] == "oberalp castelli"
+}
+
+test "a journey's time holds for the way back, unless that has its own" {
+  expect with_row("", "").links.has(Link { from: 1, to: 0, minutes: 9 })
+
+  links = with_row("travel.csv", "domat,chur,12").links
+  expect links.filter(link => link.from + link.to == 1)
+    == [Link { from: 0, to: 1, minutes: 9 }, Link { from: 1, to: 0, minutes: 12 }]
+}
+
+fn mistake(file: Str, row: Str) -> Text {
+  _ = with_row(file, row) catch e {
+    expect e.file == file and e.line == example_file(file).count("\n") + 1
+    return e.message
+  }
+
+  "none"
+}
+
+test mistake {
+  "towns.csv", "../x,GR,X,,,,"                                  => `id is "../x", but has to be made of a-z, 0-9 and -`
+  "towns.csv", "chur,GR,X,,,,"                                  => "the id chur is used twice"
+  "towns.csv", "x,Gr,X,,,,"                                     => `canton is "Gr", but has to be a canton's code, such as GR`
+  "towns.csv", "x,GR,,,,,"                                      => "name is empty"
+  "pharmacies.csv", "x,bern,X,,"                                => `town is "bern", but has to be an id from towns.csv`
+  "holidays.csv", "2027-02-29,CH,"                              => `date is "2027-02-29", but has to be a date, like 2027-08-01`
+  "holidays.csv", "2027-01-02,Chur,"                            =>
+    `place is "Chur", but has to be CH, a canton's code or an id from towns.csv`
+  "holidays.csv", "2027-01-02,BE,"                              => "none"
+  "hours.csv", "x,mon,closed,,"                                 => `pharmacy is "x", but has to be an id from pharmacies.csv`
+  "hours.csv", "rein,So,closed,,"                               => `days is "So", but has to be like mon-wed fri, holiday or daily`
+  "hours.csv", "rein,sun,8-12,,"                                =>
+    `hours is "8-12", but has to be like 08:00-12:00 13:30-18:30, or closed`
+  "hours.csv", "rein,thu,14:00-18:00,,"                         => "line 11 gives hours for some of the same days"
+  "hours.csv", "rein,sun,closed,,2027-03-01"                    => `from is "", but has to be a date, like 2027-08-01`
+  "hours.csv", "rein,sun,closed,2027-03-02,2027-03-01"          => "the period ends before it begins"
+  "hours.csv", "rein,thu,10:00-12:00,2027-05-06,"               =>
+    "these days don't occur on these dates (a holiday needs holiday or daily)"
+  "hours.csv", "rein,holiday,10:00-12:00,2027-09-01,2027-09-30" => "none"
+  "duty.csv", "rein,closed,2027-03-01,"                         =>
+    `hours is "closed", but has to be the hours of a duty, like 18:30-08:00`
+  "travel.csv", "chur,domat,10"                                 => "this journey is given twice"
+  "travel.csv", "chur,ilanz,-5"                                 => `minutes is "-5", but has to be a whole number of minutes`
+  "travel.csv", "chur,chur,5"                                   => `minutes is "5", but has to be 0 within a town`
+}
