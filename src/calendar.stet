@@ -22,8 +22,8 @@ pub spec fn Calendar.is_open_at(self, day: Int, minute: Int) -> Bool {
       or (day == 0 and minute < @carried_over))
 }
 
-// Until when the night before this date lasts, or else 0.
-fn Calendar.night_ends(self, day: Day) -> Minute {
+// Until when the night before this date lasts, or else 0. The date may be one past the last.
+pub fn Calendar.night_ends(self, day: Size) -> Minute {
   if day == 0 { return @carried_over }
   max(hours.overrun(@regular[day - 1]), hours.overrun(@duty[day - 1]))
 }

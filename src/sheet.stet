@@ -60,4 +60,4 @@ fn read_rows(file: Str, text: Str, columns: [Str]) -> List<Row> {
 
 // Spaces and line breaks collapse as they would in a browser, so a page shows the text that was
 // checked.
-fn tidy(cell: Str) -> Text { unicode.trim(cell).words().list().join(" ") }
+pub fn tidy(cell: Str) -> Text { unicode.trim(cell).words().list().join(" ") }

@@ -1,0 +1,49 @@
+// The directory's wording in one language. The phrases are the editor's, and could run together so
+// that a text means something else. So each text is read back here before it's given out.
+
+import ./hours { Hours }
+import ./phrases { Phrases }
+import ./reading
+import ./schedule { Schedule }
+import ./sheet { Mistake }
+import ./wording { Writer }
+import ./year { Day, Year }
+
+pub data Edition { phrases: Phrases, year: Year }
+
+fn Edition.writer(self) -> Writer { Writer { phrases: @phrases, year: @year } }
+
+fn Edition.misread(self, text: Str) -> Mistake {
+  Mistake {
+    file: @phrases.language.file(),
+    message: "with these phrases, this text doesn't read back as what it should say: {text}",
+  }
+}
+
+fn Edition.read_back(self, lines: [Text]) -> Schedule? {
+  reading.schedule(lines, @phrases, @year) catch _ { none }
+}
+
+pub fn Edition.schedule(self, schedule: Schedule) -> List<Text> {
+  claim if succeeds { @read_back(result) == schedule }
+
+  lines = @writer().schedule(schedule)
+  if @read_back(lines) != schedule { fail @misread(lines.join(" / ")) }
+  lines
+}
+
+pub fn Edition.dates(self, days: List<Day>) -> Text {
+  claim if succeeds { reading.dates(result, @phrases, @year) == days }
+
+  text = @writer().dates(days)
+  if reading.dates(text, @phrases, @year) != days { fail @misread(text) }
+  text
+}
+
+pub fn Edition.hours(self, open: Hours) -> Text {
+  claim if succeeds { reading.hours(result, @phrases, @year) == open }
+
+  text = @writer().hours(open)
+  if reading.hours(text, @phrases, @year) != open { fail @misread(text) }
+  text
+}
