@@ -27,3 +27,6 @@
   period or a shorter one gives holiday hours.
 - A dated row whose weekdays don't occur in its period, or only as holidays, is refused as a slip.
 - A run stops at the first mistake in the files, and names its file and line.
+- Pharmacies in the same town are 0 minutes apart. Of those that are equally near, the one that's open
+  longest on that date is suggested, and then the first in pharmacies.csv.
+- A pharmacy that no chain of journeys leads to is never suggested.

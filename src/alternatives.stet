@@ -1,0 +1,151 @@
+// Chooses the pharmacy to go to on a closed day.
+
+import ./calendar { Calendar }
+import ./hours { Hours, covers, midnight }
+import ./year { Day }
+
+pub data Route { pharmacy: Size, minutes: Int }
+
+// The pharmacies as seen from one town.
+pub type Nearby {
+  pub readonly times: List<Int?>,  // For each pharmacy, or none if it can't be reached.
+  routes: List<Route>,             // The same, with the nearest first.
+}
+  claim every route in @routes {
+    route.pharmacy < @times.size and @times[route.pharmacy] == route.minutes
+  }
+  claim every pharmacy in 0..@times.size {
+    if @times[pharmacy] is not none {
+      any route in @routes { route.pharmacy == pharmacy }
+    }
+  }
+  claim every i in 0..@routes.size {
+    every j in i..@routes.size { @routes[i].minutes <= @routes[j].minutes }
+  }
+
+pub fn Nearby.new(take times: List<Int?>) -> Nearby {
+  claim result.times == old times
+
+  var routes = List<Route>()
+  for pharmacy, time in times {
+    if time is some(minutes) { routes.push(Route { pharmacy, minutes }) }
+  }
+
+  routes.sort_by(route => route.minutes)
+  Nearby { times, routes }
+}
+
+// `hours` are those of the date alone, from 00:00 to 24:00.
+pub data Suggestion { pharmacy: Size, minutes: Int, hours: Hours }
+
+// If the nearest open pharmacy only finishes the night before, `later` is the nearest that opens.
+pub data Advice { nearest: Suggestion?, later: Suggestion? = none }
+
+type Need = any_open_minute | an_opening
+
+fn meets(calendar: Calendar, day: Day, need: Need) -> Bool {
+  match need {
+    :any_open_minute => calendar.is_open_on(day)
+    :an_opening => calendar.opens_on(day)
+  }
+}
+
+fn open_minutes(open: Hours) -> Int { open.sum(span => span.end - span.start) }
+
+spec fn have_day(calendars: [Calendar], day: Day) -> Bool {
+  every calendar in calendars { day < calendar.regular.size }
+}
+
+// It's another pharmacy, it's open on that date, and its hours and travel time are the true ones.
+spec fn Nearby.is_truthful(
+  self,
+  found: Suggestion,
+  calendars: [Calendar],
+  day: Day,
+  closed: Size?,
+) -> Bool {
+  found.pharmacy < calendars.size
+    and found.pharmacy != closed
+    and found.pharmacy < @times.size
+    and @times[found.pharmacy] == found.minutes
+    and (any minute in 0..midnight { calendars[found.pharmacy].is_open_at(day, minute) })
+    and every minute in 0..midnight {
+      covers(found.hours, minute) == calendars[found.pharmacy].is_open_at(day, minute)
+    }
+}
+
+// Of pharmacies that are equally near, it takes the one that's open longest on that date.
+fn Nearby.nearest(self, calendars: [Calendar], day: Day, closed: Size?, need: Need) -> Suggestion? {
+  proved require calendars.size == @times.size and have_day(calendars, day)
+  claim if result is some(found) {
+    @is_truthful(found, calendars, day, closed) and meets(calendars[found.pharmacy], day, need)
+  }
+
+  claim every other in 0..calendars.size {
+    if other != closed and meets(calendars[other], day, need) and @times[other] is some(minutes) {
+      result is some(found) and found.minutes <= minutes
+    }
+  }
+
+  var best: Suggestion? = none
+  for at, route in @routes {
+    invariant if best is some(found) {
+      @is_truthful(found, calendars, day, closed)
+        and meets(calendars[found.pharmacy], day, need)
+        and every i in at..@routes.size { found.minutes <= @routes[i].minutes }
+    }
+
+    invariant every i in 0..at {
+      if @routes[i].pharmacy != closed and meets(calendars[@routes[i].pharmacy], day, need) {
+        best is some(found) and found.minutes <= @routes[i].minutes
+      }
+    }
+
+    if best is some(found) and found.minutes < route.minutes { break }
+    if route.pharmacy == closed or not meets(calendars[route.pharmacy], day, need) { continue }
+
+    open = calendars[route.pharmacy].hours_on(day)
+    prove calendars[route.pharmacy].is_open_on(day)
+    if best is not some(found) or open_minutes(open) > open_minutes(found.hours) {
+      best = Suggestion { pharmacy: route.pharmacy, minutes: route.minutes, hours: open }
+    }
+  }
+
+  best
+}
+
+// `closed` is the pharmacy that needs an alternative, or none in a town that has no pharmacy.
+pub fn Nearby.advise(self, calendars: [Calendar], day: Day, closed: Size?) -> Advice {
+  proved require calendars.size == @times.size and have_day(calendars, day)
+
+  // Nobody is sent to a shut door, or given the wrong hours or travel time.
+  claim if result.nearest is some(found) { @is_truthful(found, calendars, day, closed) }
+  claim if result.later is some(found) { @is_truthful(found, calendars, day, closed) }
+
+  // If any other within reach is open for even a minute, there's a suggestion, and it's no further.
+  claim every other in 0..calendars.size {
+    every minute in 0..midnight {
+      if other != closed
+          and calendars[other].is_open_at(day, minute)
+          and @times[other] is some(minutes) {
+        result.nearest is some(found) and found.minutes <= minutes
+      }
+    }
+  }
+
+  // Nobody is left with just the end of a night if another pharmacy opens that day.
+  claim every other in 0..calendars.size {
+    if other != closed and calendars[other].opens_on(day) and @times[other] is some(minutes) {
+      (result.later else result.nearest) is some(found)
+        and calendars[found.pharmacy].opens_on(day)
+        and found.minutes <= minutes
+    }
+  }
+
+  nearest = @nearest(calendars, day, closed, :any_open_minute)
+  if nearest is some(found) and not calendars[found.pharmacy].opens_on(day) {
+    return Advice { nearest, later: @nearest(calendars, day, closed, :an_opening) }
+  }
+
+  Advice { nearest }
+}

@@ -1,0 +1,36 @@
+import ./fixtures { hours_of }
+
+// A pharmacy with these hours on a Saturday, which is day 0, and on the Sunday.
+fn weekend(saturday: Str, sunday: Str) -> Calendar {
+  Calendar { carried_over: 0, regular: [hours_of(saturday), hours_of(sunday)], duty: [[], []] }
+}
+
+fn on_sunday(times: List<Int?>, calendars: [Calendar]) -> Advice {
+  Nearby.new(times).advise(calendars, 1, 0)
+}
+
+test "the nearest open pharmacy wins over a nearer closed one and a further open one" {
+  (closed, open) = (weekend("08:00-16:00", "closed"), weekend("closed", "10:00-12:00"))
+  expect on_sunday([0, 30, 5, 20], [closed, open, closed, open])
+    == Advice { nearest: Suggestion { pharmacy: 3, minutes: 20, hours: hours_of("10:00-12:00") } }
+}
+
+test "a tie goes to the one that's open longest, and then to the first" {
+  calendars =
+    ["closed", "10:00-12:00", "08:00-20:00", "08:00-20:00"].map(open => weekend("closed", open))
+  expect on_sunday([0, 9, 9, 9], calendars).nearest?.pharmacy == 2
+}
+
+test "the end of a night is followed by one that opens later, and is no alternative to itself" {
+  night = weekend("18:30-08:00", "closed")
+  expect on_sunday([0, 5, 7, 20], [night, night, night, weekend("closed", "10:00-12:00")])
+    == Advice {
+      nearest: Suggestion { pharmacy: 1, minutes: 5, hours: hours_of("00:00-08:00") },
+      later: Suggestion { pharmacy: 3, minutes: 20, hours: hours_of("10:00-12:00") },
+    }
+}
+
+test "a pharmacy that can't be reached isn't suggested" {
+  calendars = [weekend("closed", "closed"), weekend("closed", "10:00-12:00")]
+  expect on_sunday([0, none], calendars) == Advice { nearest: none }
+}
