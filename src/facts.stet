@@ -1,0 +1,82 @@
+// All that a town's page states, worked out once and in no language. Each edition only words it.
+
+import ./alternatives { Advice, Nearby }
+import ./calendar { Calendar }
+import ./directory { Directory }
+import ./schedule { Schedule }
+import ./travel
+import ./year { Day, Year }
+
+// Where to go on these dates.
+pub data Referral { days: List<Day>, advice: Advice }
+
+pub data Listing { pharmacy: Size, schedule: Schedule, closed_days: List<Referral> }
+
+pub type Facts = listings(List<Listing>) | no_pharmacy(List<Referral>)
+
+// A directory, with each pharmacy's calendar for one year.
+pub type Survey { pub readonly directory: Directory, year: Year, calendars: List<Calendar> }
+  claim @calendars.size == @directory.pharmacies.size
+  claim every calendar in @calendars { calendar.regular.size == @year.size() }
+
+pub fn Survey.new(take directory: Directory, year: Year) -> Survey {
+  calendars = directory.pharmacies.map(pharmacy => pharmacy.timetable.calendar(year))
+  Survey { directory, year, calendars }
+}
+
+pub fn Survey.facts(self, town: Size) -> Facts {
+  times = travel.times_from(town, @directory.towns.size, @directory.links)
+  nearby = Nearby.new(@directory.pharmacies.map(pharmacy => times[pharmacy.town]))
+
+  var listings = List<Listing>()
+  for at, pharmacy in @directory.pharmacies {
+    if pharmacy.town != town { continue }
+    listings.push(Listing {
+      pharmacy: at,
+      schedule: schedule.condense(pharmacy.timetable, @year),
+      closed_days: @referrals(nearby, at),
+    })
+  }
+
+  if listings.is_empty() { :no_pharmacy(@referrals(nearby, none)) } else { :listings(listings) }
+}
+
+// With no pharmacy, every day is a closed day.
+fn Survey.is_closed(self, pharmacy: Size?, day: Day) -> Bool {
+  pharmacy is not some(at) or not @calendars[at].opens_on(day)
+}
+
+// Dates that have the same advice share a referral.
+fn Survey.referrals(self, nearby: Nearby, pharmacy: Size?) -> List<Referral> {
+  proved require nearby.times.size == @calendars.size
+  require pharmacy is not some(at) or at < @calendars.size
+
+  // No closed day is left out.
+  claim every day in 0..@year.size() {
+    if @is_closed(pharmacy, day) {
+      any referral in result { referral.days.has(day) }
+    }
+  }
+
+  // Each date that's listed is a closed day, and has the advice for that very date.
+  claim every referral in result {
+    every day in referral.days {
+      day < @year.size()
+        and @is_closed(pharmacy, day)
+        and referral.advice == nearby.advise(@calendars, day, pharmacy)
+    }
+  }
+
+  var referrals = List<Referral>()
+  for day in 0..@year.size() {
+    if not @is_closed(pharmacy, day) { continue }
+    advice = nearby.advise(@calendars, day, pharmacy)
+    if referrals.find_where(referral => referral.advice == advice) is some(same) {
+      referrals[same].days.push(day)
+    } else {
+      referrals.push(Referral { days: [day], advice })
+    }
+  }
+
+  referrals
+}

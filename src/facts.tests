@@ -1,0 +1,30 @@
+import ./fixtures { day_of, example_file, this_year }
+
+// Says where the example's page for a town sends a reader on a date.
+fn sent_to(town: Str, date: Str) -> Text {
+  directory = Directory.load(name => example_file(name))
+  at = directory.towns.find_where(each => each.id == town) else panic("it's in the example")
+  referrals = match Survey.new(directory, this_year).facts(at) {
+    :listings(listings) => listings.flat_map(listing => listing.closed_days)
+    :no_pharmacy(all_year) => all_year
+  }
+
+  advice = (referrals.first_where(each => each.days.has(day_of(date))) else return "open").advice
+  [advice.nearest, advice.later]
+    .filter_map(found => found)
+    .map(found => "{directory.pharmacies[found.pharmacy].id} {found.minutes}")
+    .join(", then ")
+}
+
+test sent_to {
+  "chur", "05-09"       => "calanda 0"  // A Sunday.
+  "ilanz", "05-10"      => "open"
+  "ilanz", "05-09"      => "calanda 35"
+  "ilanz", "02-07"      => "oberalp 33"  // It opens on Sundays in winter.
+  "disentis", "05-27"   => "rein 33"     // A holiday in this town alone.
+  "disentis", "11-10"   => "rein 33"     // Its autumn closure.
+  "disentis", "07-04"   => "rein 33"     // Night duty begins that evening.
+  "domat", "05-10"      => "calanda 9"   // It has no pharmacy.
+  "bellinzona", "08-01" => "open"        // It's on duty.
+  "thusis", "01-17"     => "calanda 26"
+}
