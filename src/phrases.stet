@@ -8,47 +8,61 @@ pub type Language = de | fr | it | rm
 // Phrases of the same kind can stand in the same place, so they need different texts.
 type Kind = days | month | hours | change | line | other
 
-pub table Phrase | kind: Kind | holes: Str {
-  mon            | :days      | ""
-  tue            | :days      | ""
-  wed            | :days      | ""
-  thu            | :days      | ""
-  fri            | :days      | ""
-  sat            | :days      | ""
-  sun            | :days      | ""
-  daily          | :days      | ""
-  weekday_range  | :days      | "from to"
-  jan            | :month     | ""
-  feb            | :month     | ""
-  mar            | :month     | ""
-  apr            | :month     | ""
-  may            | :month     | ""
-  jun            | :month     | ""
-  jul            | :month     | ""
-  aug            | :month     | ""
-  sep            | :month     | ""
-  oct            | :month     | ""
-  nov            | :month     | ""
-  dec            | :month     | ""
-  first_of_month | :other     | ""
-  day_of_month   | :other     | "number"
-  day_range      | :other     | "from to"
-  date           | :other     | "days month"
-  date_range     | :other     | "from to"
-  time           | :other     | "hour minute"
-  closed         | :hours     | ""
-  span           | :hours     | "from to"
-  overnight      | :hours     | "from to"
-  opens_at       | :change    | "days time"
-  closes_at      | :change    | "days time"
-  no_morning     | :change    | "days"
-  no_afternoon   | :change    | "days"
-  clause         | :line      | "days hours"
-  season         | :line      | "dates clauses"
-  holidays       | :line      | "dates hours"
-  other_dates    | :line      | "dates hours"
-  duty           | :line      | "dates hours"
-  carried_over   | :line      | "date time"
+pub table Phrase  | kind: Kind | holes: Str {
+  mon             | :days      | ""
+  tue             | :days      | ""
+  wed             | :days      | ""
+  thu             | :days      | ""
+  fri             | :days      | ""
+  sat             | :days      | ""
+  sun             | :days      | ""
+  daily           | :days      | ""
+  weekday_range   | :days      | "from to"
+  jan             | :month     | ""
+  feb             | :month     | ""
+  mar             | :month     | ""
+  apr             | :month     | ""
+  may             | :month     | ""
+  jun             | :month     | ""
+  jul             | :month     | ""
+  aug             | :month     | ""
+  sep             | :month     | ""
+  oct             | :month     | ""
+  nov             | :month     | ""
+  dec             | :month     | ""
+  first_of_month  | :other     | ""
+  day_of_month    | :other     | "number"
+  day_range       | :other     | "from to"
+  date            | :other     | "days month"
+  date_range      | :other     | "from to"
+  time            | :other     | "hour minute"
+  closed          | :hours     | ""
+  span            | :hours     | "from to"
+  overnight       | :hours     | "from to"
+  opens_at        | :change    | "days time"
+  closes_at       | :change    | "days time"
+  no_morning      | :change    | "days"
+  no_afternoon    | :change    | "days"
+  clause          | :line      | "days hours"
+  season          | :line      | "dates clauses"
+  holidays        | :line      | "dates hours"
+  other_dates     | :line      | "dates hours"
+  duty            | :line      | "dates hours"
+  carried_over    | :line      | "date time"
+
+  // The rest are for the pages around the schedules.
+  language_name   | :other     | ""
+  index_title     | :other     | "year"
+  town_title      | :other     | "town year"
+  all_towns       | :other     | ""
+  legend          | :other     | ""
+  closed_days     | :other     | ""
+  no_pharmacy     | :other     | ""
+  dates_heading   | :other     | ""
+  nearest_heading | :other     | ""
+  travel_time     | :other     | "minutes"
+  later           | :other     | ""
+  none_open       | :other     | ""
 }
 
 pub const weekday_names: [Phrase; 7] = [:mon, :tue, :wed, :thu, :fri, :sat, :sun]

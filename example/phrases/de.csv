@@ -39,3 +39,15 @@ holidays,Feiertage ({dates}): {hours}
 other_dates,{dates}: {hours}
 duty,Notfalldienst {hours}: {dates}
 carried_over,{date}: von der Vornacht her bis {time} geöffnet
+language_name,Deutsch
+index_title,Apotheken {year}
+town_title,{town}: Apotheken {year}
+all_towns,Alle Orte
+legend,"Eine spätere Zeile geht an den genannten Tagen vor. Der Notfalldienst gilt zusätzlich. Der Vormittag endet mit der Mittagspause, ohne Pause um 12 Uhr."
+closed_days,Ausweichapotheken an geschlossenen Tagen
+no_pharmacy,In diesem Ort gibt es keine Apotheke.
+dates_heading,Daten
+nearest_heading,Nächste offene Apotheke
+travel_time,{minutes} Min. entfernt
+later,Später am Tag:
+none_open,Keine erreichbare Apotheke ist offen.

@@ -39,3 +39,15 @@ holidays,jours fériés ({dates}) : {hours}
 other_dates,{dates} : {hours}
 duty,service de garde {hours} : {dates}
 carried_over,{date} : ouvert depuis la veille jusqu’à {time}
+language_name,Français
+index_title,Pharmacies {year}
+town_title,{town} : pharmacies {year}
+all_towns,Toutes les localités
+legend,"Chaque ligne l’emporte sur les précédentes pour les jours indiqués. Le service de garde s’y ajoute. Le matin finit à la pause de midi ou, sans pause, à 12 heures."
+closed_days,Où aller les jours de fermeture
+no_pharmacy,Cette localité n’a pas de pharmacie.
+dates_heading,Dates
+nearest_heading,Pharmacie ouverte la plus proche
+travel_time,à {minutes} min
+later,Plus tard dans la journée :
+none_open,Aucune pharmacie accessible n’est ouverte.

@@ -39,3 +39,15 @@ holidays,giorni festivi ({dates}): {hours}
 other_dates,{dates}: {hours}
 duty,servizio di turno {hours}: {dates}
 carried_over,{date}: aperto dalla notte precedente fino alle {time}
+language_name,Italiano
+index_title,Farmacie {year}
+town_title,{town}: farmacie {year}
+all_towns,Tutte le località
+legend,"Ogni riga prevale sulle precedenti nei giorni indicati. Il servizio di turno si aggiunge. La mattina finisce con la pausa di mezzogiorno o, senza pausa, alle 12."
+closed_days,Dove andare nei giorni di chiusura
+no_pharmacy,In questa località non ci sono farmacie.
+dates_heading,Date
+nearest_heading,Farmacia aperta più vicina
+travel_time,a {minutes} min
+later,Più tardi:
+none_open,Nessuna farmacia raggiungibile è aperta.

@@ -39,3 +39,15 @@ holidays,firads ({dates}): {hours}
 other_dates,{dates}: {hours}
 duty,servetsch da pichet {hours}: {dates}
 carried_over,{date}: avert da la notg avant fin las {time}
+language_name,Rumantsch
+index_title,Apotecas {year}
+town_title,{town}: apotecas {year}
+all_towns,Tut ils lieus
+legend,"Mintga lingia ha la precedenza envers las lingias avant per ils dis inditgads. Il servetsch da pichet vala supplementarmain. L’avantmezdi finescha cun la pausa da mezdi u, senza pausa, a las 12."
+closed_days,Nua ir ils dis ch’igl è serrà
+no_pharmacy,En quest lieu na datti nagina apoteca.
+dates_heading,Datas
+nearest_heading,Proxima apoteca averta
+travel_time,a {minutes} min
+later,Pli tard:
+none_open,Nagina apoteca cuntanschibla n’è averta.

@@ -1,0 +1,203 @@
+// Lays out the directory as HTML. All of its words come from the editor's files.
+
+import markup
+import text_search
+import ./alternatives { Advice, Suggestion }
+import ./directory { Directory }
+import ./edition { Edition }
+import ./facts { Facts, Listing, Referral, Survey }
+import ./phrases { Phrase }
+
+const style: [u8] = embed "style.css"
+
+// Passes each of the site's files to `add`, with its path.
+pub fn write_site<E>(survey: Survey, editions: [Edition], add: fn(Str, [u8]) fails E) {
+  add("style.css", style)
+  add("index.html", front_page(editions).text())
+
+  printers = editions.map(edition => Printer { directory: survey.directory, edition, editions })
+  for printer in printers {
+    add("{printer.code()}/index.html", printer.index_page().text())
+  }
+
+  for at, town in survey.directory.towns {
+    facts = survey.facts(at)  // Once, so that the editions can't differ.
+    for printer in printers {
+      add("{printer.code()}/towns/{town.id}.html", printer.town_page(at, facts).text())
+    }
+  }
+}
+
+fn document(language: Str, title: Str, stylesheet: Html, body: Html) -> Html {
+  """
+    <!doctype html>
+    <html lang="{language}">
+    <meta charset="utf-8">
+    <meta name="viewport" content="width=device-width, initial-scale=1">
+    <title>{title}</title>
+    {stylesheet}
+    {body}
+    </html>
+
+    """
+}
+
+fn index_title(edition: Edition) -> Text {
+  edition.phrases.say(:index_title, ["{edition.year.number}"])
+}
+
+fn front_page(editions: [Edition]) -> Html {
+  var links = List<Html>()
+  for edition in editions {
+    code = edition.phrases.language.name
+    name = edition.phrases.say(:language_name)
+    links.push(
+      "<li lang='{code}'><a href='./{code}/index.html'>{name}</a> · {index_title(edition)}</li>\n"
+    )
+  }
+
+  title = editions.map(edition => index_title(edition)).join(" · ")
+  document(
+    "mul",
+    title,
+    "<link rel='stylesheet' href='style.css'>",
+    "<h1>{title}</h1>\n<ul>\n{links}</ul>",
+  )
+}
+
+type Printer { directory: read Directory, edition: read Edition, editions: [Edition] }
+
+fn Printer.code(self) -> Str { @edition.phrases.language.name }
+
+fn Printer.say(self, phrase: Phrase) -> Text { @edition.phrases.say(phrase) }
+
+fn Printer.town_name(self, town: Size) -> Str {
+  @directory.towns[town].name(@edition.phrases.language)
+}
+
+// Links to this town's page in each language, or with no town, to each index.
+fn Printer.language_links(self, town: Size?) -> Html {
+  var links = List<Html>()
+  for edition in @editions {
+    code = edition.phrases.language.name
+    name = edition.phrases.say(:language_name)
+    link: Html = if code == @code() {
+      "<span aria-current='page'>{name}</span>\n"
+    } else if town is some(at) {
+      "<a lang='{code}' href='../../{code}/towns/{@directory.towns[at].id}.html'>{name}</a>\n"
+    } else {
+      "<a lang='{code}' href='../{code}/index.html'>{name}</a>\n"
+    }
+
+    links.push(link)
+  }
+
+  Html.join(links)
+}
+
+fn Printer.index_page(self) -> Html {
+  var towns = List.filled_by(@directory.towns.size, at => Size(at)), items = List<Html>()
+  towns.sort_by(at => text_search.fold(@town_name(at)))
+  for at in towns {
+    town = @directory.towns[at]
+    items.push("<li><a href='./towns/{town.id}.html'>{@town_name(at)}</a> {town.canton}</li>\n")
+  }
+
+  title = index_title(@edition)
+  document(
+    @code(),
+    title,
+    "<link rel='stylesheet' href='../style.css'>",
+    """
+      <nav>
+      {@language_links(none)}</nav>
+      <h1>{title}</h1>
+      <ul class='towns'>
+      {items}</ul>
+      """,
+  )
+}
+
+fn Printer.town_page(self, town: Size, facts: Facts) -> Html {
+  var body = List<Html>()
+  match facts {
+    :listings(listings) => {
+      for listing in listings { body.push(@listing(listing, town)) }
+      body.push("<footer>{@say(:legend)}</footer>")
+    }
+    :no_pharmacy(referrals) =>
+      body.push("<p>{@say(:no_pharmacy)}</p>\n{@referrals(referrals, town)}")
+  }
+
+  title = @edition.phrases.say(:town_title, [@town_name(town), "{@edition.year.number}"])
+  document(
+    @code(),
+    title,
+    "<link rel='stylesheet' href='../../style.css'>",
+    """
+      <nav>
+      <a href='../index.html'>{@say(:all_towns)}</a>
+      {@language_links(town)}</nav>
+      <h1>{title}</h1>
+      {body}
+      """,
+  )
+}
+
+fn Printer.listing(self, listing: Listing, town: Size) -> Html {
+  pharmacy = @directory.pharmacies[listing.pharmacy]
+  contact = [pharmacy.address, pharmacy.phone].filter(text => not text.is_empty()).join(" · ")
+  var lines = List<Html>()
+  for line in @edition.schedule(listing.schedule) { lines.push("<li>{line}</li>\n") }
+
+  closed_days: Html = if listing.closed_days.is_empty() {
+    ""
+  } else {
+    referrals = @referrals(listing.closed_days, town)
+    "<details open>\n<summary>{@say(:closed_days)}</summary>\n{referrals}\n</details>\n"
+  }
+
+  """
+    <section id='{pharmacy.id}'>
+    <h2>{pharmacy.name}</h2>
+    <address>{contact}</address>
+    <ul class='schedule'>
+    {lines}</ul>
+    {closed_days}</section>
+
+    """
+}
+
+fn Printer.referrals(self, referrals: [Referral], town: Size) -> Html {
+  var rows = List<Html>()
+  for referral in referrals {
+    rows.push(
+      "<tr><td>{@edition.dates(referral.days)}</td><td>{@advice(referral.advice, town)}</td></tr>\n"
+    )
+  }
+
+  """
+    <table>
+    <tr><th>{@say(:dates_heading)}</th><th>{@say(:nearest_heading)}</th></tr>
+    {rows}</table>
+    """
+}
+
+fn Printer.advice(self, advice: Advice, town: Size) -> Html {
+  nearest = advice.nearest else return "<p>{@say(:none_open)}</p>"
+  first: Html = "<p>{@suggestion(nearest, town)}</p>"
+  later = advice.later else return first
+  "{first}<p>{@say(:later)} {@suggestion(later, town)}</p>"
+}
+
+fn Printer.suggestion(self, suggestion: Suggestion, town: Size) -> Html {
+  pharmacy = @directory.pharmacies[suggestion.pharmacy]
+  page = @directory.towns[pharmacy.town].id
+  link: Html = "<a href='./{page}.html#{pharmacy.id}'>{pharmacy.name}</a>"
+  var place = ", {@town_name(pharmacy.town)}"
+  if pharmacy.town != town {
+    place.add(" ({@edition.phrases.say(:travel_time, ["{suggestion.minutes}"])})")
+  }
+
+  "{link}{place}<br><span class='hours'>{@edition.hours(suggestion.hours)}</span>"
+}

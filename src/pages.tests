@@ -1,0 +1,54 @@
+import ./fixtures { example_file, phrases_of, this_year }
+import ./phrases { Language }
+
+// The example's site, with one piece of text in its files replaced.
+fn site(before: Str = "\n", after: Str = "\n") -> Map<Text, Text> {
+  directory = Directory.load(name => example_file(name).replace(before, after))
+  editions =
+    Language.all.map(language => Edition { phrases: phrases_of(language), year: this_year })
+  var files = Map<Text, Text>()
+  write_site(
+    Survey.new(directory, this_year),
+    editions,
+    (path, text) => files[path] = text.utf8_lossy(),
+  )
+  files
+}
+
+fn page(files: Map<Text, Text>, path: Str) -> Str { files.get(path) else panic("no page {path}") }
+
+test "each language has an index and a page for each town" {
+  files = site()
+  expect files.size == 2 + 4 * (1 + 6)
+  expect page(files, "index.html").contains("<a href='./rm/index.html'>Rumantsch</a>")
+
+  index = page(files, "rm/index.html")
+
+  // In the order of its own names.
+  expect index.cut_text(">Glion<").1?.contains(">Mustér<") == true
+
+  ilanz = page(files, "fr/towns/ilanz.html")
+  expect ilanz.contains("<h1>Ilanz : pharmacies 2027</h1>")
+  expect ilanz.contains("<a lang='rm' href='../../rm/towns/ilanz.html'>Rumantsch</a>")
+  expect ilanz.contains("<li>du 1er juillet au 31 août : samedi fermé</li>")
+  expect ilanz.contains("<a href='./chur.html#calanda'>Calanda-Apotheke</a>, Coire (à 35 min)")
+  expect page(files, "it/towns/domat.html").contains("In questa località non ci sono farmacie.")
+}
+
+test "the end of a night is followed by a pharmacy that opens later" {
+  expect page(site("2027-06-28,2027-07-04", "2027-07-03,"), "de/towns/disentis.html").contains(
+    "<td>4. Juli</td><td><p><a href='./ilanz.html#rein'>Apoteca dil Rein</a>, Ilanz (33 Min. entfernt)"
+      + "<br><span class='hours'>00:00–08:00</span></p>"
+      + "<p>Später am Tag: <a href='./chur.html#calanda'>"
+  )
+}
+
+test "a page says so if nothing open can be reached" {
+  files = site("thusis,bellinzona,70\ndisentis,bellinzona,85\n", "")
+  expect page(files, "de/towns/bellinzona.html").contains("Keine erreichbare Apotheke ist offen.")
+}
+
+test "the editor's text can't become markup" {
+  chur = page(site("Calanda-Apotheke", "<b>Calanda"), "de/towns/chur.html")
+  expect chur.contains("&lt;b&gt;Calanda") and not chur.contains("<b>")
+}
