@@ -18,7 +18,7 @@
 3. Nobody is sent to a pharmacy that's shut on that date.
 4. No pharmacy that's open on that date is nearer than the one suggested.
 5. Every closed day has an alternative, or says that none can be reached.
-6. A run that fails leaves the published pages as they were.
+6. A run that fails or is cut short never leaves a mix of old and new pages.
 
 ## Other rules
 - Hours are by the clock on the wall, so the two nights on which the clocks change are like any other.
@@ -30,3 +30,5 @@
 - Pharmacies in the same town are 0 minutes apart. Of those that are equally near, the one that's open
   longest on that date is suggested, and then the first in pharmacies.csv.
 - A pharmacy that no chain of journeys leads to is never suggested.
+- On a disk that can't swap two folders in one step, a build leaves no pages for a moment.
+- A build warns, and still succeeds, if the year has no holidays or a closed day has no alternative.

@@ -14,6 +14,15 @@ pub data Listing { pharmacy: Size, schedule: Schedule, closed_days: List<Referra
 
 pub type Facts = listings(List<Listing>) | no_pharmacy(List<Referral>)
 
+// Whether there's a closed day with no alternative.
+pub fn Facts.has_dead_end(self) -> Bool {
+  match self {
+    :listings(listings) =>
+      listings.any(each => each.closed_days.any(row => row.advice.nearest is none))
+    :no_pharmacy(referrals) => referrals.any(each => each.advice.nearest is none)
+  }
+}
+
 // A directory, with each pharmacy's calendar for one year.
 pub type Survey { pub readonly directory: Directory, year: Year, calendars: List<Calendar> }
   claim @calendars.size == @directory.pharmacies.size
@@ -22,6 +31,11 @@ pub type Survey { pub readonly directory: Directory, year: Year, calendars: List
 pub fn Survey.new(take directory: Directory, year: Year) -> Survey {
   calendars = directory.pharmacies.map(pharmacy => pharmacy.timetable.calendar(year))
   Survey { directory, year, calendars }
+}
+
+// If there are none, the files are probably another year's.
+pub fn Survey.has_holidays(self) -> Bool {
+  @directory.pharmacies.any(each => each.timetable.holidays.any(date => date.year == @year.number))
 }
 
 pub fn Survey.facts(self, town: Size) -> Facts {

@@ -3,8 +3,11 @@ import io
 import system
 import ./directory { Directory }
 import ./edition { Edition }
+import ./facts { Survey }
 import ./hours { Span }
+import ./pages
 import ./phrases { Language, Phrases }
+import ./publish { NotOurs }
 import ./reading { Unreadable }
 import ./schedule
 import ./sheet { Mistake }
@@ -12,8 +15,14 @@ import ./year { Year, YearNumber }
 
 // Makes a pharmacy directory in German, French, Italian and Romansh from the CSV files in FOLDER.
 type Command =
+  | build(folder: cli.File, Site)  // write the town pages in all four languages
   | show(folder: cli.File, pharmacy: Text, Wording)  // print one pharmacy's schedule
   | expand(folder: cli.File, Wording)  // list each date's hours, from a schedule on standard input
+
+data Site {
+  year: YearNumber,  // the year that the directory covers
+  out: cli.File,     // the pages go in DIR/YEAR, in place of the last build's
+}
 
 data Wording {
   year: YearNumber,    // the year that the directory covers
@@ -21,9 +30,10 @@ data Wording {
 }
 
 Command is cli.Cli
+Site is cli.Cli { year as "--year YEAR", out as "--out DIR" }
 Wording is cli.Cli { year as "--year YEAR", language as "--language" }
 
-type Failure = mistake(Text) | cant_read(Text)
+type Failure = mistake(Text) | cant_read(Text) | cant_write(Text)
 
 fn read_source(folder: Path, name: Str) -> Text {
   path = folder.inside(name) else fail Failure.cant_read("FOLDER is empty")
@@ -36,6 +46,33 @@ fn load_edition(folder: Path, language: Language, year: Year) -> Edition {
 
 fn print_lines(lines: [Text]) {
   for line in lines { Console.print(line) }
+}
+
+fn warn(message: Str) {
+  Log.line("opening-hours: warning: {system.unquoted_line(message)}")
+}
+
+fn build(folder: Path, out: Path, year: Year) {
+  survey = Survey.new(Directory.load(name => read_source(folder, name)), year)
+  var editions = List<Edition>()
+  for language in Language.all { editions.push(load_edition(folder, language, year)) }
+
+  name = "{year.number}"
+  var stranded = List<Text>()
+  {
+    if io.is_within(folder, "{out}/{name}") {
+      fail Failure.cant_write("FOLDER is inside the folder that a build replaces")
+    }
+
+    publish.replace(out, name, add => stranded = pages.write_site(survey, editions, add))
+  } catch io.Error(e) {
+    fail Failure.cant_write("{e.unquoted()}")
+  }
+
+  if not survey.has_holidays() { warn("no pharmacy has a holiday in {name}") }
+  for town in stranded {
+    warn("on some dates, no open pharmacy can be reached from {town}")
+  }
 }
 
 fn show(folder: Path, id: Str, language: Language, year: Year) {
@@ -65,6 +102,7 @@ fn expand(folder: Path, language: Language, year: Year) {
 
 fn run(command: Command) {
   match command {
+    :build(folder, site) => build(folder.path(), site.out.path(), Year { number: site.year })
     :show(folder, id, options) =>
       show(folder.path(), id, options.language, Year { number: options.year })
     :expand(folder, options) =>
@@ -84,6 +122,9 @@ fn main() -> u8 {
       Unreadable(problem) => report(1, problem.describe())
       Failure(:mistake(message)) => report(1, message)
       Failure(:cant_read(message)) => report(2, message)
+      Failure(:cant_write(message)) => report(3, message)
+      NotOurs(found) =>
+        report(3, "{found.folder} wasn't made by this program, so it won't be replaced")
     }
   }
 

@@ -1,6 +1,9 @@
 // These tests run the real main on a simulated machine, with the example in the folder "in".
-import server/scenarios { CommandResult, remove_file, run_command, write_file }
-import ./fixtures { example }
+import server/scenarios {
+  CommandResult, check_all_or_nothing, check_concurrent, read_file, remove_file, run_command,
+  write_file,
+}
+import ./fixtures { example, example_file }
 
 fn with_example(scene: fn()) {
   names = example.map(file => "in/{file.0}")
@@ -67,5 +70,108 @@ test "a mistake exits with 1, and a missing file or a wrong option with 2" with 
 
     expect run_command("show in rein --year 2027 --language en").exit_code == 2
     expect run_command("show in rein --year 0 --language de").exit_code == 2
+  })
+}
+
+const build_command = "build in --year 2027 --out site"
+
+fn change_source(name: Str, before: Str, after: Str) {
+  write_file("in/{name}", example_file(name).replace(before, after))
+}
+
+test "a build writes each edition, and the next one drops a town that has gone" with scenarios {
+  with_example(() => {
+    write_file("in/towns.csv", example_file("towns.csv") + "juf,GR,Juf,,,,\n")
+    expect run_command(build_command) == CommandResult {
+      stderr: "opening-hours: warning: on some dates, no open pharmacy can be reached from juf\n",
+    }
+
+    for language in Language.all {
+      expect read_file("site/2027/{language.name}/towns/juf.html") is not none
+    }
+
+    write_file("in/towns.csv", example_file("towns.csv"))
+    expect run_command(build_command) == CommandResult {}
+    expect read_file("site/2027/de/towns/juf.html") is none
+    expect read_file("site/2027/rm/towns/chur.html")?.contains("Cuira: apotecas 2027") == true
+  })
+}
+
+test "a phrase that misleads in the last edition stops them all" with scenarios {
+  with_example(() => {
+    expect run_command(build_command) == CommandResult {}
+    before = read_file("site/2027/de/towns/chur.html")
+
+    change_source("hours.csv", "08:00-17:00", "08:00-15:00")
+    change_source("phrases/rm.csv", "sonda", "glindesdi–venderdi")
+    result = run_command(build_command)
+    expect result.exit_code == 1
+    expect result.stderr.starts_with("opening-hours: phrases/rm.csv: with these phrases")
+    expect read_file("site/2027/de/towns/chur.html") == before
+    expect read_file("site/.2027.draft/style.css") is none
+  })
+}
+
+test "a folder that isn't a build, or that holds the editor's files, is left alone" with scenarios {
+  with_example(() => {
+    write_file("mine/2027/notes.txt", "keep")
+    expect run_command("build in --year 2027 --out mine") == CommandResult {
+      exit_code: 3,
+      stderr: "opening-hours: mine/2027 wasn't made by this program, so it won't be replaced\n",
+    }
+
+    expect read_file("mine/2027/notes.txt") == "keep"
+
+    expect run_command(build_command) == CommandResult {}
+    for (name, contents) in example { write_file("site/2027/in/{name}", contents) }
+    expect run_command("build site/2027/in --year 2027 --out site").exit_code == 3
+    expect read_file("site/2027/in/towns.csv") is not none
+  })
+}
+
+test "a year without holidays gets a warning" with scenarios {
+  with_example(() => {
+    expect run_command("build in --year 2028 --out site")
+      == CommandResult { stderr: "opening-hours: warning: no pharmacy has a holiday in 2028\n" }
+  })
+}
+
+// One town, so that faults can be tried at every step. `open` is its only pharmacy's hours.
+fn write_small_source(folder: Str, open: Str) {
+  for language in Language.all {
+    write_file("{folder}/{language.file()}", example_file(language.file()))
+  }
+
+  write_file("{folder}/towns.csv", "id,canton,name,de,fr,it,rm\nchur,GR,Chur,,,,\n")
+  write_file("{folder}/pharmacies.csv", "id,town,name,address,phone\na,chur,A,,\n")
+  write_file("{folder}/hours.csv", "pharmacy,days,hours,from,to\na,daily,{open},,\n")
+  write_file("{folder}/holidays.csv", "date,place\n2027-08-01,CH\n")
+  write_file("{folder}/duty.csv", "pharmacy,hours,from,to\n")
+  write_file("{folder}/travel.csv", "from,to,minutes\n")
+}
+
+fn with_two_sources(scene: fn()) {
+  scenarios.run(main, autostart: false, () => {
+    write_small_source("old", "08:00-12:00")
+    write_small_source("new", "14:00-18:00")
+    scene()
+  })
+}
+
+test "whatever fails, the pages are all old or all new" with scenarios {
+  set_time_limit(120s)
+  with_two_sources(() => {
+    if each(false, true) {
+      expect run_command("build old --year 2027 --out site") == CommandResult {}
+    }
+
+    check_all_or_nothing("build new --year 2027 --out site")
+  })
+}
+
+test "two builds at once act as if one ran after the other" with scenarios {
+  set_time_limit(120s)
+  with_two_sources(() => {
+    check_concurrent("build old --year 2027 --out site", "build new --year 2027 --out site")
   })
 }

@@ -10,8 +10,13 @@ import ./phrases { Phrase }
 
 const style: [u8] = embed "style.css"
 
-// Passes each of the site's files to `add`, with its path.
-pub fn write_site<E>(survey: Survey, editions: [Edition], add: fn(Str, [u8]) fails E) {
+// Passes each of the site's files to `add`, with its path. Returns the ids of the towns whose pages
+// have a closed day with no alternative, for the editor to look into.
+pub fn write_site<E>(
+  survey: Survey,
+  editions: [Edition],
+  add: fn(Str, [u8]) fails E,
+) -> List<Text> {
   add("style.css", style)
   add("index.html", front_page(editions).text())
 
@@ -20,12 +25,16 @@ pub fn write_site<E>(survey: Survey, editions: [Edition], add: fn(Str, [u8]) fai
     add("{printer.code()}/index.html", printer.index_page().text())
   }
 
+  var stranded = List<Text>()
   for at, town in survey.directory.towns {
     facts = survey.facts(at)  // Once, so that the editions can't differ.
+    if facts.has_dead_end() { stranded.push(town.id) }
     for printer in printers {
       add("{printer.code()}/towns/{town.id}.html", printer.town_page(at, facts).text())
     }
   }
+
+  stranded
 }
 
 fn document(language: Str, title: Str, stylesheet: Html, body: Html) -> Html {

@@ -7,7 +7,7 @@ fn site(before: Str = "\n", after: Str = "\n") -> Map<Text, Text> {
   editions =
     Language.all.map(language => Edition { phrases: phrases_of(language), year: this_year })
   var files = Map<Text, Text>()
-  write_site(
+  _ = write_site(
     Survey.new(directory, this_year),
     editions,
     (path, text) => files[path] = text.utf8_lossy(),

@@ -1,0 +1,59 @@
+// Puts a finished site in place of the last one in a single step, so that readers never get a mix
+// of old and new editions, and the page of a town that has gone doesn't linger.
+
+import io
+
+// A folder is only replaced if it has this file, which shows that an earlier run made it.
+const marker = ".opening-hours"
+
+pub data NotOurs { folder: Text }
+
+// `fill` is given a function that saves one file of the site.
+pub fn replace<E>(out: Path, name: Str, fill: fn(fn(Str, [u8]) fails io.Error) fails E | io.Error) {
+  folder = io.Folder.open_or_create(out)
+  _lock = folder.lock()
+  has_old = folder.exists(name)
+  if has_old and not folder.exists("{name}/{marker}") {
+    fail NotOurs { folder: folder.name_of(name) }
+  }
+
+  draft = ".{name}.draft"
+  folder.remove_tree(draft)  // A run that was killed may have left one.
+  write_draft(folder, draft, fill) catch e {
+    discard(folder, draft)
+    fail e
+  }
+
+  if not has_old { return folder.rename_new(draft, name) }
+
+  if not folder.swap(draft, name) {
+    // This disk can't swap folders, so there's a moment with no pages.
+    folder.remove_tree(".{name}.old")
+    folder.rename_new(name, ".{name}.old")
+    folder.rename_new(draft, name)
+    return discard(folder, ".{name}.old")
+  }
+
+  discard(folder, draft)
+}
+
+fn write_draft<E>(
+  folder: io.Folder,
+  draft: Str,
+  fill: fn(fn(Str, [u8]) fails io.Error) fails E | io.Error,
+) {
+  folder.make_folders(draft, durable: false)
+  folder.save("{draft}/{marker}", "Each build replaces this whole folder.\n", durable: false)
+  fill((path, contents) => {
+    full_path = "{draft}/{path}"
+    folder.make_folders(full_path.cut_last('/').0, durable: false)
+    folder.save(full_path, contents, durable: false)
+  })
+
+  folder.sync_tree(draft)
+}
+
+// What's left over does no harm to the pages, and the next run tries again.
+fn discard(folder: io.Folder, name: Str) {
+  folder.remove_tree(name) catch e { Log.line("opening-hours: couldn't clear up: {e}") }
+}
