@@ -1,0 +1,198 @@
+"""Reads the built pages as a person would, and compares all that they say with model.py."""
+import csv
+import html
+import os
+import re
+import subprocess
+from datetime import date
+from pathlib import Path
+
+from model import DAY, EXAMPLE, WEEKDAYS, bits, dates_from
+
+MONTHS = "jan feb mar apr may jun jul aug sep oct nov dec".split()
+CHANGES = ["opens_at", "closes_at", "no_morning", "no_afternoon"]
+NOON = 720
+
+
+class Language:
+    def __init__(self, code, year):
+        with open(EXAMPLE / "phrases" / f"{code}.csv", encoding="utf-8") as file:
+            self.phrases = dict(csv.reader(file))
+        self.code, self.year = code, year
+        self.patterns, self.holes = {}, {"hour": r"\d\d", "minute": r"\d\d", "number": r"\d+"}
+        self.holes["time"] = self.define("time")
+        self.span = self.either(["overnight", "span"], ends=self.holes["time"])
+        self.holes["hours"] = f"(?:{self.define('closed')}|{self.listed(self.span)})"
+        number = self.either(["first_of_month", "day_of_month"]) + r"(?!\d)"
+        self.numbers = f"(?:{self.define('day_range', ends=number)}|{number})"
+        one_month = self.define("date", days=self.listed(self.numbers), month=self.either(MONTHS))
+        self.date_group = f"(?:{self.define('date_range', ends=one_month)}|{one_month})"
+        self.holes["date"] = self.holes["dates"] = self.listed(self.date_group)
+        name = self.either(WEEKDAYS)
+        self.day_group = f"(?:{self.define('weekday_range', ends=name)}|{name}|{self.define('daily')})"
+        self.holes["days"] = self.listed(self.day_group)
+        self.change = self.either(CHANGES)
+        self.either(["clause", "holidays", "other_dates", "duty", "carried_over"])
+        self.define("season", clauses=".+")
+
+    def define(self, phrase, ends=None, **holes):
+        """Makes a phrase's pattern, and returns a form without groups for use in other phrases."""
+        holes = {**self.holes, "from": ends, "to": ends, **holes}
+        parts = re.split(r"\{(\w+)\}", self.phrases[phrase])
+        named = "".join(f"(?P<{part}>{holes[part]})" if n % 2 else re.escape(part) for n, part in enumerate(parts))
+        self.patterns[phrase] = re.compile(named)
+        return re.sub(r"\?P<\w+>", "?:", named)
+
+    def either(self, phrases, **holes):
+        return "(?:" + "|".join(self.define(phrase, **holes) for phrase in phrases) + ")"
+
+    def listed(self, item):
+        return f"{item}(?:, {item})*"
+
+    def match(self, phrase, text):
+        return self.patterns[phrase].fullmatch(text)
+
+    def items(self, item, text, separator=", "):
+        found = re.findall(item, text)
+        assert separator.join(found) == text, text
+        return found
+
+    def time(self, text):
+        found = self.match("time", text)
+        return int(found["hour"]) * 60 + int(found["minute"])
+
+    def spans(self, text):
+        spans = []
+        for item in [] if self.match("closed", text) else self.items(self.span, text):
+            night = self.match("overnight", item)
+            found = night or self.match("span", item)
+            spans.append((self.time(found["from"]), self.time(found["to"]) + (DAY if night else 0)))
+        return spans
+
+    def minutes(self, text):
+        return sum(bits(*span) for span in self.spans(text))
+
+    def dates(self, text):
+        days = []
+        for group in self.items(self.date_group, text):
+            if found := self.match("date_range", group):
+                days += dates_from(*self.dates(found["from"]), *self.dates(found["to"]))
+                continue
+            found = self.match("date", group)
+            month = [self.phrases[name] for name in MONTHS].index(found["month"]) + 1
+            for item in self.items(self.numbers, found["days"]):
+                ends = [int(digits) for digits in re.findall(r"\d+", item)]
+                days += [date(self.year, month, n) for n in range(ends[0], ends[-1] + 1)]
+        return days
+
+    def weekdays(self, text):
+        days = []
+        for group in self.items(self.day_group, text):
+            ends = [n for n, name in enumerate(WEEKDAYS) if self.phrases[name] in group] or [0, 6]
+            days += range(ends[0], ends[-1] + 1)
+        return days
+
+    def clause(self, text):
+        """Returns the minutes of each weekday that the clause names."""
+        found = self.patterns["clause"].match(text)
+        spans, usual = self.spans(found["hours"]), self.minutes(found["hours"])
+        week = dict.fromkeys(self.weekdays(found["days"]), usual)
+        for item in self.items(self.change, text[found.end():].strip(), " "):
+            midday = spans[0][1] if len(spans) == 2 else NOON
+            if change := self.match("opens_at", item):
+                minutes = (usual | bits(0, spans[0][0])) & ~bits(0, self.time(change["time"]))
+            elif change := self.match("closes_at", item):
+                minutes = (usual | bits(spans[-1][1], DAY)) & bits(0, self.time(change["time"]))
+            elif change := self.match("no_morning", item):
+                minutes = usual & ~bits(0, midday)
+            else:
+                change = self.match("no_afternoon", item)
+                minutes = usual & bits(0, midday)
+            week.update(dict.fromkeys(self.weekdays(change["days"]), minutes))
+        return week
+
+    def expand(self, lines, year_dates):
+        """Follows the page's legend: a later line overrides an earlier one, and duty adds."""
+        regular, duty, carried_over = {}, dict.fromkeys(year_dates, 0), 0
+        for line in lines:
+            if found := self.match("carried_over", line):
+                assert self.dates(found["date"]) == year_dates[:1]
+                carried_over = bits(0, self.time(found["time"]))
+            elif found := self.match("duty", line):
+                for day in self.dates(found["dates"]):
+                    duty[day] |= self.minutes(found["hours"])
+            elif found := self.match("holidays", line) or self.match("other_dates", line):
+                regular.update(dict.fromkeys(self.dates(found["dates"]), self.minutes(found["hours"])))
+            else:
+                season = self.match("season", line)
+                days = self.dates(season["dates"]) if season else year_dates
+                for clause in season["clauses"].split("; ") if season else [line]:
+                    week = self.clause(clause)
+                    regular.update({day: week[day.weekday()] for day in days if day.weekday() in week})
+        return carried_over, [regular[day] | duty[day] for day in year_dates]
+
+
+def check_suggestion(directory, language, text, day, town, nearest):
+    """`nearest` lists the pharmacies that would do, as (minutes, pharmacy), with the nearest first."""
+    least = next(nearest)[0]
+    page, pharmacy, place, hours = re.search(
+        r"href='\./(\w+)\.html#(\w+)'>\w+</a>, (.*)<br><span class='hours'>(.*)</span>", text).groups()
+    assert page == directory.pharmacies[pharmacy]
+    journey = "" if page == town else f" ({language.phrases['travel_time'].format(minutes=least)})"
+    assert place == page.upper() + journey, (place, least)
+    assert language.minutes(hours) == directory.open_on(pharmacy, day) != 0, (pharmacy, day)
+    return least, pharmacy
+
+
+def check_closed_days(directory, language, text, town, closed, routes):
+    listed = {}
+    others = [route for route in routes if route[1] != closed]
+    for dates, cell in re.findall(r"<tr><td>(.*?)</td><td>(.*?)</td></tr>", text):
+        for day in language.dates(dates):
+            assert day not in listed
+            paragraphs = re.findall(r"<p>(.*?)</p>", cell)
+            listed[day] = []
+            if not any(directory.open_on(p, day) for _, p in others):
+                assert paragraphs == [language.phrases["none_open"]]
+                continue
+            for is_open in (directory.open_on, directory.begun_on):
+                if any(is_open(p, day) for _, p in others):
+                    nearest = (route for route in others if is_open(route[1], day))
+                    route = check_suggestion(directory, language, paragraphs.pop(0), day, town, nearest)
+                    assert route in others and is_open(route[1], day)
+                    listed[day].append(route)
+                    if directory.begun_on(route[1], day):
+                        break
+            assert not paragraphs
+    assert sorted(listed) == [day for day in directory.dates if not closed or not directory.begun_on(closed, day)]
+    return listed
+
+
+def check_town(directory, language, text, town, routes):
+    """Returns the page's suggestions, which have to be the same in each language."""
+    sections = re.findall(r"<section id='(\w+)'>(.*?)</section>", text, re.S)
+    assert [p for p, _ in sections] == [p for p, t in directory.pharmacies.items() if t == town]
+    for pharmacy, section in sections:
+        carried_over, days = language.expand(re.findall(r"<li>(.*)</li>", section), directory.dates)
+        assert carried_over == directory.begun_on(pharmacy, date(directory.year - 1, 12, 31)) >> DAY
+        assert days == [directory.begun_on(pharmacy, day) for day in directory.dates], (pharmacy, language.code)
+    return [check_closed_days(directory, language, section, town, pharmacy, routes)
+            for pharmacy, section in sections or [(None, text)]]
+
+
+def build(directory, folder):
+    directory.write(folder)
+    command = [os.environ["PROGRAM"], "build", folder, "--year", str(directory.year), "--out", folder / "site"]
+    result = subprocess.run(command, capture_output=True, text=True)
+    assert result.returncode == 0, result.stderr
+    return folder / "site" / str(directory.year)
+
+
+def check_site(directory, site, towns):
+    languages = [Language(code, directory.year) for code in ("de", "fr", "it", "rm")]
+    for town in towns:
+        routes, stated = directory.by_distance(town), []
+        for language in languages:
+            text = Path(site, language.code, "towns", f"{town}.html").read_text(encoding="utf-8")
+            stated.append(check_town(directory, language, html.unescape(text), town, routes))
+        assert all(facts == stated[0] for facts in stated), town

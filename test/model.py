@@ -1,0 +1,127 @@
+"""Makes up a directory, and works out from README.md's rules what its pages have to say.
+
+It shares nothing with the program. Open minutes are the bits of a whole number.
+"""
+import csv
+import heapq
+import random
+import shutil
+from datetime import date, timedelta
+from pathlib import Path
+
+EXAMPLE = Path(__file__).resolve().parent.parent / "example"
+WEEKDAYS = "mon tue wed thu fri sat sun".split()
+CANTONS = ["GR", "TI", "VD", "ZH"]
+DAY = 1440
+USUAL = ["08:00-18:30", "08:00-12:00 13:30-18:30", "07:45-12:15 14:00-18:00"]
+UNUSUAL = USUAL + ["closed", "08:00-12:00", "07:45-12:15", "13:30-18:30", "12:00-18:30",
+                   "08:00-20:00", "09:00-12:00 13:30-18:30", "00:00-24:00", "20:00-02:00"]
+DUTY = ["18:30-08:00", "08:00-08:00", "18:00-24:00", "10:00-12:00 17:00-09:00"]
+
+
+def bits(start, end):
+    return (1 << end) - (1 << start)
+
+
+def minutes_of(text):
+    total = 0
+    for span in text.replace("closed", "").split():
+        start, end = (int(time[:2]) * 60 + int(time[3:]) for time in span.split("-"))
+        total |= bits(start, end if end > start else end + DAY)
+    return total
+
+
+def dates_from(first, last):
+    return [first + timedelta(n) for n in range((last - first).days + 1)]
+
+
+class Directory:
+    def __init__(self, seed, year, town_count, pharmacy_count):
+        rng = random.Random(seed)
+        self.year = year
+        self.dates = dates_from(date(year, 1, 1), date(year, 12, 31))
+        self.towns = {f"t{n}": rng.choice(CANTONS) for n in range(town_count)}
+        ids = list(self.towns)
+        # A few large towns have many of the pharmacies, and many towns have none.
+        self.pharmacies = {f"p{n}": ids[int(town_count * rng.random() ** 3)] for n in range(pharmacy_count)}
+        places = ["CH"] * 5 + CANTONS * 3 + rng.sample(ids, town_count // 3)
+        self.holidays = {(rng.choice(self.dates), place) for place in places}
+        self.holidays |= {(date(year, 1, 1), "CH"), (date(year - 1, 12, 31), "TI")}
+        self.rows = {p: self.make_rows(rng) for p in self.pharmacies}
+        self.duties = {p: self.make_duties(rng) for p in self.pharmacies}
+        # The last town is left with no roads.
+        self.journeys = {(ids[a], ids[b]): rng.randint(1, 12)
+                         for a in range(town_count - 1) for b in range(max(a - 9, 0), min(a + 9, town_count - 1))
+                         if a != b and rng.random() < 0.2}
+        self.roads = {town: {} for town in ids}
+        for (a, b), minutes in self.journeys.items():
+            self.roads[a][b] = minutes
+            self.roads[b][a] = self.journeys.get((b, a), minutes)
+        self.known = {}
+
+    def make_rows(self, rng):
+        usual = rng.choice(USUAL)
+        rows = [(day, usual if rng.random() < 0.75 else rng.choice(UNUSUAL), None, None) for day in WEEKDAYS[:6]]
+        rows += [(day, rng.choice(UNUSUAL), None, None) for day in ("sun", "holiday") if rng.random() < 0.15]
+        first = self.dates[0] - timedelta(30)
+        for _ in range(rng.randint(0, 3)):
+            first += timedelta(rng.randint(1, 90))
+            last = first + timedelta(rng.randint(30, 100))
+            rows += [(day, rng.choice(UNUSUAL), first, last) for day in rng.sample(WEEKDAYS + ["holiday"], 2)]
+            inner = first + timedelta(rng.randint(1, 10))
+            rows.append(("daily", rng.choice(["closed", "08:00-14:00"]), inner, inner + timedelta(rng.choice([0, 13]))))
+            first = last
+        return rows
+
+    def make_duties(self, rng):
+        starts = [rng.choice(self.dates) for _ in range(rng.randint(0, 6))]
+        starts += [day - timedelta(3) for day in (self.dates[0], self.dates[-1]) if rng.random() < 0.2]
+        return [(rng.choice(DUTY), first, first + timedelta(rng.choice([0, 6]))) for first in starts]
+
+    def write(self, folder):
+        shutil.copytree(EXAMPLE / "phrases", folder / "phrases")
+        for name, header, rows in [
+            ("towns", "id canton name de fr it rm", [(t, c, t.upper(), "", "", "", "") for t, c in self.towns.items()]),
+            ("pharmacies", "id town name address phone", [(p, t, p.upper(), "", "") for p, t in self.pharmacies.items()]),
+            ("holidays", "date place", sorted(self.holidays)),
+            ("hours", "pharmacy days hours from to", [(p, *row) for p in self.rows for row in self.rows[p]]),
+            ("duty", "pharmacy hours from to", [(p, *row) for p in self.duties for row in self.duties[p]]),
+            ("travel", "from to minutes", [(*pair, minutes) for pair, minutes in self.journeys.items()]),
+        ]:
+            with open(folder / f"{name}.csv", "w", newline="") as file:
+                csv.writer(file).writerows([header.split(), *rows])
+
+    def begun_on(self, pharmacy, day):
+        """The minutes of all that begins on this date, counted from its 00:00."""
+        if (pharmacy, day) not in self.known:
+            self.known[pharmacy, day] = self.regular_on(pharmacy, day)
+            for hours, first, last in self.duties[pharmacy]:
+                if first <= day <= last:
+                    self.known[pharmacy, day] |= minutes_of(hours)
+        return self.known[pharmacy, day]
+
+    def regular_on(self, pharmacy, day):
+        town = self.pharmacies[pharmacy]
+        is_holiday = any((day, place) in self.holidays for place in ("CH", self.towns[town], town))
+        weekday = WEEKDAYS[day.weekday()]
+        rows = [row for row in self.rows[pharmacy] if not row[2] or row[2] <= day <= row[3]]
+        rows.sort(key=lambda row: (row[3] - row[2] if row[2] else timedelta.max, row[0] != "holiday"))
+        for days, hours, _, _ in rows:
+            if days in ("daily", "holiday" if is_holiday else weekday) or (days, hours) == (weekday, "closed"):
+                return minutes_of(hours)
+        return 0
+
+    def open_on(self, pharmacy, day):
+        night = self.begun_on(pharmacy, day - timedelta(1)) >> DAY
+        return (self.begun_on(pharmacy, day) | night) & bits(0, DAY)
+
+    def by_distance(self, town):
+        """Each pharmacy that can be reached, as (minutes, pharmacy), with the nearest first."""
+        times, queue = {}, [(0, town)]
+        while queue:
+            minutes, here = heapq.heappop(queue)
+            if here not in times:
+                times[here] = minutes
+                for there, more in self.roads[here].items():
+                    heapq.heappush(queue, (minutes + more, there))
+        return sorted((times[t], p) for p, t in self.pharmacies.items() if t in times)
