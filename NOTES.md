@@ -1,12 +1,14 @@
 # Notes
 
 ## Open questions about the spec
-1. **Is a pharmacy "open on that date" if it only finishes the night before, as from 00:00 to 08:00?**
-   Taken as yes, since one open minute makes the sentence true. But that's no help to someone who
-   reads the page at noon. So a suggestion always shows its hours on that date, and such a one is
-   followed by the nearest pharmacy that opens later that day.
-2. **Is such a date a "closed day" for the pharmacy itself?** Taken as yes: a closed day is a date on
-   which no opening and no duty begins. Its own last hours of the night aren't an alternative.
+1. **Is a pharmacy "open on that date" if it's only open at night, as from 00:00 to 08:00?** Taken as
+   yes, since one open minute makes the sentence true. But that's no help to someone who needs it at
+   noon. So a suggestion always shows its hours on that date, and one that doesn't open between 09:00
+   and 17:00 is followed, under "at other times", by the nearest that does. If there's none, one that
+   only finishes the night before is followed by the nearest that opens at all. That second
+   suggestion is open on the date, but it's the one exception to "none that's open is nearer".
+2. **Is it a "closed day" for a pharmacy that only finishes the night before?** Taken as yes: a closed
+   day is a date on which no opening and no duty begins. A pharmacy is never its own alternative.
 3. **Does the editor give a travel time for every pair of towns?** Taken as no. A time holds for the
    way back too, unless that has its own. The quickest chain of journeys counts, even where a slower
    direct one is given.
@@ -16,7 +18,7 @@
    runs past midnight.
 2. All four editions state the same facts.
 3. Nobody is sent to a pharmacy that's shut on that date.
-4. No pharmacy that's open on that date is nearer than the one suggested.
+4. No pharmacy that's open on that date is nearer than the first one suggested.
 5. Every closed day has an alternative, or says that none can be reached.
 6. A run that fails or is cut short never leaves a mix of old and new pages.
 

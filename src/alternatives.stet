@@ -38,15 +38,36 @@ pub fn Nearby.new(take times: List<Int?>) -> Nearby {
 // `hours` are those of the date alone, from 00:00 to 24:00.
 pub data Suggestion { pharmacy: Size, minutes: Int, hours: Hours }
 
-// If the nearest open pharmacy only finishes the night before, `later` is the nearest that opens.
-pub data Advice { nearest: Suggestion?, later: Suggestion? = none }
+// If the nearest open pharmacy is only open at night, `other_times` is a second one to go to.
+pub data Advice { nearest: Suggestion?, other_times: Suggestion? = none }
 
-type Need = any_open_minute | an_opening
+// Night duty usually ends by the first of these, and begins no sooner than the second.
+const daytime_begins = 9 * 60
+const daytime_ends = 17 * 60
+
+fn opens_by_day(calendar: Calendar, day: Day) -> Bool {
+  is_by_day(calendar.regular[day]) or is_by_day(calendar.duty[day])
+}
+
+fn is_by_day(open: Hours) -> Bool {
+  claim result == any minute in daytime_begins..daytime_ends { covers(open, minute) }
+
+  prove every span in open {
+    if span.start < daytime_ends and span.end > daytime_begins {
+      covers(open, max(span.start, daytime_begins))
+    }
+  }
+
+  open.any(span => span.start < daytime_ends and span.end > daytime_begins)
+}
+
+type Need = any_open_minute | an_opening | daytime
 
 fn meets(calendar: Calendar, day: Day, need: Need) -> Bool {
   match need {
     :any_open_minute => calendar.is_open_on(day)
     :an_opening => calendar.opens_on(day)
+    :daytime => opens_by_day(calendar, day)
   }
 }
 
@@ -120,7 +141,7 @@ pub fn Nearby.advise(self, calendars: [Calendar], day: Day, closed: Size?) -> Ad
 
   // Nobody is sent to a shut door, or given the wrong hours or travel time.
   claim if result.nearest is some(found) { @is_truthful(found, calendars, day, closed) }
-  claim if result.later is some(found) { @is_truthful(found, calendars, day, closed) }
+  claim if result.other_times is some(found) { @is_truthful(found, calendars, day, closed) }
 
   // If any other within reach is open for even a minute, there's a suggestion, and it's no further.
   claim every other in 0..calendars.size {
@@ -133,19 +154,28 @@ pub fn Nearby.advise(self, calendars: [Calendar], day: Day, closed: Size?) -> Ad
     }
   }
 
-  // Nobody is left with just the end of a night if another pharmacy opens that day.
+  // Nobody is left with only night hours if another pharmacy opens by day.
   claim every other in 0..calendars.size {
-    if other != closed and calendars[other].opens_on(day) and @times[other] is some(minutes) {
-      (result.later else result.nearest) is some(found)
-        and calendars[found.pharmacy].opens_on(day)
+    if other != closed and opens_by_day(calendars[other], day) and @times[other] is some(minutes) {
+      (result.other_times else result.nearest) is some(found)
+        and opens_by_day(calendars[found.pharmacy], day)
         and found.minutes <= minutes
     }
   }
 
-  nearest = @nearest(calendars, day, closed, :any_open_minute)
-  if nearest is some(found) and not calendars[found.pharmacy].opens_on(day) {
-    return Advice { nearest, later: @nearest(calendars, day, closed, :an_opening) }
+  // Nor with just the end of a night if another opens at all.
+  claim every other in 0..calendars.size {
+    if other != closed and calendars[other].opens_on(day) and @times[other] is not none {
+      (result.other_times else result.nearest) is some(found)
+        and calendars[found.pharmacy].opens_on(day)
+    }
   }
 
-  Advice { nearest }
+  nearest = @nearest(calendars, day, closed, :any_open_minute) else return Advice { nearest: none }
+  calendar = calendars[nearest.pharmacy]
+  if opens_by_day(calendar, day) { return Advice { nearest } }
+
+  by_day = @nearest(calendars, day, closed, :daytime)
+  if by_day is not none or calendar.opens_on(day) { return Advice { nearest, other_times: by_day } }
+  Advice { nearest, other_times: @nearest(calendars, day, closed, :an_opening) }
 }

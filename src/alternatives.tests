@@ -26,8 +26,20 @@ test "the end of a night is followed by one that opens later, and is no alternat
   expect on_sunday([0, 5, 7, 20], [night, night, night, weekend("closed", "10:00-12:00")])
     == Advice {
       nearest: Suggestion { pharmacy: 1, minutes: 5, hours: hours_of("00:00-08:00") },
-      later: Suggestion { pharmacy: 3, minutes: 20, hours: hours_of("10:00-12:00") },
+      other_times: Suggestion { pharmacy: 3, minutes: 20, hours: hours_of("10:00-12:00") },
     }
+}
+
+test "night duty is followed by the nearest that opens by day, or else by one that opens at all" {
+  closed = weekend("closed", "closed")
+  ending = weekend("18:30-08:00", "closed")
+  nights = weekend("18:30-08:00", "17:00-09:00")
+  by_day = weekend("closed", "16:00-18:00")
+  expect on_sunday([0, 5, 20], [closed, nights, by_day]).other_times?.pharmacy == 2
+  expect on_sunday([0, 5, 7, 20], [closed, ending, nights, by_day]).other_times?.pharmacy == 3
+  expect on_sunday([0, 5, 7], [closed, ending, nights]).other_times?.pharmacy == 2
+  expect on_sunday([0, 5, 7], [closed, nights, nights]).other_times is none
+  expect on_sunday([0, 5, 7], [closed, by_day, nights]).other_times is none
 }
 
 test "a pharmacy that can't be reached isn't suggested" {

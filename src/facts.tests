@@ -10,7 +10,7 @@ fn sent_to(town: Str, date: Str) -> Text {
   }
 
   advice = (referrals.first_where(each => each.days.has(day_of(date))) else return "open").advice
-  [advice.nearest, advice.later]
+  [advice.nearest, advice.other_times]
     .filter_map(found => found)
     .map(found => "{directory.pharmacies[found.pharmacy].id} {found.minutes}")
     .join(", then ")
@@ -20,11 +20,11 @@ test sent_to {
   "chur", "05-09"       => "calanda 0"  // A Sunday.
   "ilanz", "05-10"      => "open"
   "ilanz", "05-09"      => "calanda 35"
-  "ilanz", "02-07"      => "oberalp 33"  // It opens on Sundays in winter.
-  "disentis", "05-27"   => "rein 33"     // A holiday in this town alone.
-  "disentis", "11-10"   => "rein 33"     // Its autumn closure.
-  "disentis", "07-04"   => "rein 33"     // Night duty begins that evening.
-  "domat", "05-10"      => "calanda 9"   // It has no pharmacy.
-  "bellinzona", "08-01" => "open"        // It's on duty.
+  "ilanz", "02-07"      => "oberalp 33"                // It opens on Sundays in winter.
+  "disentis", "05-27"   => "rein 33"                   // A holiday in this town alone.
+  "disentis", "11-10"   => "rein 33"                   // Its autumn closure.
+  "disentis", "07-04"   => "rein 33, then calanda 68"  // Night duty begins that evening.
+  "domat", "05-10"      => "calanda 9"                 // It has no pharmacy.
+  "bellinzona", "08-01" => "open"                      // It's on duty.
   "thusis", "01-17"     => "calanda 26"
 }

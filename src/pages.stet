@@ -195,8 +195,8 @@ fn Printer.referrals(self, referrals: [Referral], town: Size) -> Html {
 fn Printer.advice(self, advice: Advice, town: Size) -> Html {
   nearest = advice.nearest else return "<p>{@say(:none_open)}</p>"
   first: Html = "<p>{@suggestion(nearest, town)}</p>"
-  later = advice.later else return first
-  "{first}<p>{@say(:later)} {@suggestion(later, town)}</p>"
+  second = advice.other_times else return first
+  "{first}<p>{@say(:other_times)} {@suggestion(second, town)}</p>"
 }
 
 fn Printer.suggestion(self, suggestion: Suggestion, town: Size) -> Html {

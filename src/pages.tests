@@ -39,7 +39,7 @@ test "the end of a night is followed by a pharmacy that opens later" {
   expect page(site("2027-06-28,2027-07-04", "2027-07-03,"), "de/towns/disentis.html").contains(
     "<td>4. Juli</td><td><p><a href='./ilanz.html#rein'>Apoteca dil Rein</a>, Ilanz (33 Min. entfernt)"
       + "<br><span class='hours'>00:00–08:00</span></p>"
-      + "<p>Später am Tag: <a href='./chur.html#calanda'>"
+      + "<p>Zu anderen Zeiten: <a href='./chur.html#calanda'>"
   )
 }
 

@@ -61,7 +61,7 @@ pub table Phrase  | kind: Kind | holes: Str {
   dates_heading   | :other     | ""
   nearest_heading | :other     | ""
   travel_time     | :other     | "minutes"
-  later           | :other     | ""
+  other_times     | :other     | ""
   none_open       | :other     | ""
 }
 

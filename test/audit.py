@@ -132,16 +132,15 @@ class Language:
         return carried_over, [regular[day] | duty[day] for day in year_dates]
 
 
-def check_suggestion(directory, language, text, day, town, nearest):
-    """`nearest` lists the pharmacies that would do, as (minutes, pharmacy), with the nearest first."""
-    least = next(nearest)[0]
+def check_suggestion(directory, language, text, day, town, least):
+    """Returns the pharmacy that's suggested, which has to be `least` minutes away."""
     page, pharmacy, place, hours = re.search(
         r"href='\./(\w+)\.html#(\w+)'>\w+</a>, (.*)<br><span class='hours'>(.*)</span>", text).groups()
     assert page == directory.pharmacies[pharmacy]
     journey = "" if page == town else f" ({language.phrases['travel_time'].format(minutes=least)})"
     assert place == page.upper() + journey, (place, least)
     assert language.minutes(hours) == directory.open_on(pharmacy, day) != 0, (pharmacy, day)
-    return least, pharmacy
+    return pharmacy
 
 
 def check_closed_days(directory, language, text, town, closed, routes):
@@ -155,14 +154,14 @@ def check_closed_days(directory, language, text, town, closed, routes):
             if not any(directory.open_on(p, day) for _, p in others):
                 assert paragraphs == [language.phrases["none_open"]]
                 continue
-            for is_open in (directory.open_on, directory.begun_on):
-                if any(is_open(p, day) for _, p in others):
-                    nearest = (route for route in others if is_open(route[1], day))
-                    route = check_suggestion(directory, language, paragraphs.pop(0), day, town, nearest)
-                    assert route in others and is_open(route[1], day)
-                    listed[day].append(route)
-                    if directory.begun_on(route[1], day):
-                        break
+            # Each need gets a suggestion unless the last one meets it, or no pharmacy does.
+            for meets in (directory.open_on, directory.opens_by_day, directory.begun_on):
+                if listed[day] and meets(listed[day][-1], day):
+                    break
+                if nearest := next((route for route in others if meets(route[1], day)), None):
+                    pharmacy = check_suggestion(directory, language, paragraphs.pop(0), day, town, nearest[0])
+                    assert (nearest[0], pharmacy) in others and meets(pharmacy, day)
+                    listed[day].append(pharmacy)
             assert not paragraphs
     assert sorted(listed) == [day for day in directory.dates if not closed or not directory.begun_on(closed, day)]
     return listed

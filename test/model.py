@@ -115,6 +115,9 @@ class Directory:
         night = self.begun_on(pharmacy, day - timedelta(1)) >> DAY
         return (self.begun_on(pharmacy, day) | night) & bits(0, DAY)
 
+    def opens_by_day(self, pharmacy, day):
+        return self.begun_on(pharmacy, day) & bits(9 * 60, 17 * 60)
+
     def by_distance(self, town):
         """Each pharmacy that can be reached, as (minutes, pharmacy), with the nearest first."""
         times, queue = {}, [(0, town)]

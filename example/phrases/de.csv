@@ -49,5 +49,5 @@ no_pharmacy,In diesem Ort gibt es keine Apotheke.
 dates_heading,Daten
 nearest_heading,Nächste offene Apotheke
 travel_time,{minutes} Min. entfernt
-later,Später am Tag:
+other_times,Zu anderen Zeiten:
 none_open,Keine erreichbare Apotheke ist offen.

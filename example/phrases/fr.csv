@@ -49,5 +49,5 @@ no_pharmacy,Cette localité n’a pas de pharmacie.
 dates_heading,Dates
 nearest_heading,Pharmacie ouverte la plus proche
 travel_time,à {minutes} min
-later,Plus tard dans la journée :
+other_times,À d’autres heures :
 none_open,Aucune pharmacie accessible n’est ouverte.

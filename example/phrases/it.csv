@@ -49,5 +49,5 @@ no_pharmacy,In questa località non ci sono farmacie.
 dates_heading,Date
 nearest_heading,Farmacia aperta più vicina
 travel_time,a {minutes} min
-later,Più tardi:
+other_times,In altri orari:
 none_open,Nessuna farmacia raggiungibile è aperta.

@@ -49,5 +49,5 @@ no_pharmacy,En quest lieu na datti nagina apoteca.
 dates_heading,Datas
 nearest_heading,Proxima apoteca averta
 travel_time,a {minutes} min
-later,Pli tard:
+other_times,Ad autras uras:
 none_open,Nagina apoteca cuntanschibla n’è averta.
