@@ -52,7 +52,7 @@ test "a line that makes no sense is refused" {
     "Montag 14:00–18:00 ausser Montag vormittags",
     "29. Februar: geschlossen",
     "9.–3. Mai: geschlossen",
-    "2. Januar: von der Vornacht her bis 08:00 geöffnet",
+    "2. Januar: zusätzlich von der Vornacht her bis 08:00 geöffnet",
     "täglich geschlossen!",
   )
   expect read_german(line) fails Unreadable.unknown_line(_)

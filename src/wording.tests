@@ -16,7 +16,7 @@ test "every kind of line, in German" {
     Feiertage (1. Januar, 6., 17. Mai): geschlossen
     24. Dezember: 08:00–14:00
     Notfalldienst 18:30–08:00 am Folgetag: 1., 2., 11.–17. Januar, 28. Juni bis 4. Juli
-    1. Januar: von der Vornacht her bis 08:00 geöffnet
+    1. Januar: zusätzlich von der Vornacht her bis 08:00 geöffnet
     """
 }
 
@@ -29,7 +29,7 @@ test "every kind of line, in French" {
     jours fériés (1er janvier, 6, 17 mai) : fermé
     24 décembre : 08h00–14h00
     service de garde 18h30–08h00 le lendemain : 1er, 2, 11–17 janvier, du 28 juin au 4 juillet
-    1er janvier : ouvert depuis la veille jusqu’à 08h00
+    1er janvier : aussi ouvert depuis la veille jusqu’à 08h00
     """
 }
 

@@ -38,7 +38,7 @@ season,{dates}: {clauses}
 holidays,Feiertage ({dates}): {hours}
 other_dates,{dates}: {hours}
 duty,Notfalldienst {hours}: {dates}
-carried_over,{date}: von der Vornacht her bis {time} geöffnet
+carried_over,{date}: zusätzlich von der Vornacht her bis {time} geöffnet
 language_name,Deutsch
 index_title,Apotheken {year}
 town_title,{town}: Apotheken {year}

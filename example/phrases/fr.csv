@@ -38,7 +38,7 @@ season,{dates} : {clauses}
 holidays,jours fériés ({dates}) : {hours}
 other_dates,{dates} : {hours}
 duty,service de garde {hours} : {dates}
-carried_over,{date} : ouvert depuis la veille jusqu’à {time}
+carried_over,{date} : aussi ouvert depuis la veille jusqu’à {time}
 language_name,Français
 index_title,Pharmacies {year}
 town_title,{town} : pharmacies {year}

@@ -38,7 +38,7 @@ season,{dates}: {clauses}
 holidays,giorni festivi ({dates}): {hours}
 other_dates,{dates}: {hours}
 duty,servizio di turno {hours}: {dates}
-carried_over,{date}: aperto dalla notte precedente fino alle {time}
+carried_over,{date}: aperto anche dalla notte precedente fino alle {time}
 language_name,Italiano
 index_title,Farmacie {year}
 town_title,{town}: farmacie {year}

@@ -38,7 +38,7 @@ season,{dates}: {clauses}
 holidays,firads ({dates}): {hours}
 other_dates,{dates}: {hours}
 duty,servetsch da pichet {hours}: {dates}
-carried_over,{date}: avert da la notg avant fin las {time}
+carried_over,{date}: er avert da la notg avant fin las {time}
 language_name,Rumantsch
 index_title,Apotecas {year}
 town_title,{town}: apotecas {year}
