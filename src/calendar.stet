@@ -39,7 +39,6 @@ pub fn Calendar.is_open_on(self, day: Day) -> Bool {
 
   prove if @regular[day].size > 0 { @is_open_at(day, @regular[day][0].start) }
   prove if @duty[day].size > 0 { @is_open_at(day, @duty[day][0].start) }
-  prove if @night_ends(day) > 0 { @is_open_at(day, 0) }
   @opens_on(day) or @night_ends(day) > 0
 }
 

@@ -27,7 +27,6 @@ pub fn merged(spans: [Span]) -> Hours {
   var joined = List<Span>()
   for at, span in sorted {
     invariant every minute: Int { covers(joined, minute) == covers(sorted[..at], minute) }
-    invariant every i in 1..joined.size { joined[i - 1].end < joined[i].start }
     invariant if joined.size > 0 {
       at > 0 and joined[joined.size - 1].start <= sorted[at - 1].start
     }

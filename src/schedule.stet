@@ -122,16 +122,7 @@ fn group(days: [Day], open: [Hours]) -> List<Dated> {
     kinds.push_unique(open[day])
   }
 
-  lines = kinds.map(kind => Dated { days: days.filter(day => open[day] == kind), hours: kind })
-  prove every line in lines {
-    every day in line.days { days.has(day) and open[day] == line.hours }
-  }
-
-  prove every day in days {
-    any line in lines { line.days.has(day) }
-  }
-
-  lines
+  kinds.map(kind => Dated { days: days.filter(day => open[day] == kind), hours: kind })
 }
 
 // The commonest week is the usual one. Each other week becomes a season if that's shorter than

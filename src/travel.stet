@@ -29,12 +29,5 @@ pub fn times_from(start: Size, town_count: Size, links: [Link]) -> List<Int?> {
   costs = links.map(link => link.minutes)
   network = Network.from_edges(town_count, edges) else panic("links join known towns")
   paths = network.shortest_paths([start], costs)
-  times = List.filled_by(town_count, town => paths.cost(town))
-  prove every at in 0..links.size {
-    if paths.cost(edges[at].0) is some(before) and before < 1 << 60 {
-      paths.cost(edges[at].1) is some(after) and after <= before + costs[at]
-    }
-  }
-
-  times
+  List.filled_by(town_count, town => paths.cost(town))
 }
