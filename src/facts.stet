@@ -4,7 +4,7 @@ import ./alternatives { Advice, Nearby }
 import ./calendar { Calendar }
 import ./directory { Directory }
 import ./schedule { Schedule }
-import ./travel
+import ./travel { Roads }
 import ./year { Day, Year }
 
 // Where to go on these dates.
@@ -24,13 +24,19 @@ pub fn Facts.has_dead_end(self) -> Bool {
 }
 
 // A directory, with each pharmacy's calendar for one year.
-pub type Survey { pub readonly directory: Directory, year: Year, calendars: List<Calendar> }
+pub type Survey {
+  pub readonly directory: Directory,
+  year: Year,
+  calendars: List<Calendar>,
+  roads: Roads,
+}
   claim @calendars.size == @directory.pharmacies.size
   claim every calendar in @calendars { calendar.regular.size == @year.size() }
 
 pub fn Survey.new(take directory: Directory, year: Year) -> Survey {
   calendars = directory.pharmacies.map(pharmacy => pharmacy.timetable.calendar(year))
-  Survey { directory, year, calendars }
+  roads = Roads.new(directory.towns.size, directory.links)
+  Survey { directory, year, calendars, roads }
 }
 
 // If there are none, the files are probably another year's.
@@ -39,7 +45,7 @@ pub fn Survey.has_holidays(self) -> Bool {
 }
 
 pub fn Survey.facts(self, town: Size) -> Facts {
-  times = travel.times_from(town, @directory.towns.size, @directory.links)
+  times = @roads.times_from(town)
   nearby = Nearby.new(@directory.pharmacies.map(pharmacy => times[pharmacy.town]))
 
   var listings = List<Listing>()

@@ -6,7 +6,19 @@ test "a chain of journeys can beat a direct one" {
     Link { from: 1, to: 2, minutes: 15 },
     Link { from: 0, to: 2, minutes: 40 },
   ]
-  expect times_from(0, 4, links) == [0, 10, 25, none]
+  expect Roads.new(4, links).times_from(0) == [0, 10, 25, none]
+}
+
+test "journeys of 0 minutes neither shorten a time nor reach a town that has no road" {
+  links = [
+    Link { from: 0, to: 1, minutes: 10 },
+    Link { from: 1, to: 1, minutes: 0 },
+    Link { from: 1, to: 2, minutes: 0 },
+    Link { from: 2, to: 1, minutes: 0 },
+    Link { from: 3, to: 4, minutes: 0 },
+    Link { from: 4, to: 3, minutes: 0 },
+  ]
+  expect Roads.new(5, links).times_from(0) == [0, 10, 10, none, none]
 }
 
 test "times agree with trying every journey again and again" (
@@ -23,5 +35,5 @@ test "times agree with trying every journey again and again" (
     }
   }
 
-  expect times_from(start, 5, links) == times
+  expect Roads.new(5, links).times_from(start) == times
 }

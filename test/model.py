@@ -49,10 +49,11 @@ class Directory:
         self.holidays |= {(date(year, 1, 1), "CH"), (date(year - 1, 12, 31), "TI")}
         self.rows = {p: self.make_rows(rng) for p in self.pharmacies}
         self.duties = {p: self.make_duties(rng) for p in self.pharmacies}
-        # The last town is left with no roads.
-        self.journeys = {(ids[a], ids[b]): rng.randint(1, 12)
+        # The last town is left with no roads. Some journeys take no time, also from a town to itself.
+        self.journeys = {(ids[a], ids[b]): rng.randint(0, 12)
                          for a in range(town_count - 1) for b in range(max(a - 9, 0), min(a + 9, town_count - 1))
                          if a != b and rng.random() < 0.2}
+        self.journeys.update({(town, town): 0 for town in ids[::3] + ids[-1:]})
         self.roads = {town: {} for town in ids}
         for (a, b), minutes in self.journeys.items():
             self.roads[a][b] = minutes
