@@ -63,7 +63,18 @@ fn is_by_day(open: Hours) -> Bool {
 
 type Need = any_open_minute | an_opening | daytime
 
+// What's left of the night before is open minutes, but it isn't an opening of this date.
+spec fn offers(calendar: Calendar, day: Day, need: Need) -> Bool {
+  match need {
+    :any_open_minute => any minute in 0..midnight { calendar.is_open_at(day, minute) }
+    :an_opening => any minute in 0..midnight { calendar.begun_on_covers(day, minute) }
+    :daytime => any minute in 9 * 60..17 * 60 { calendar.begun_on_covers(day, minute) }
+  }
+}
+
 fn meets(calendar: Calendar, day: Day, need: Need) -> Bool {
+  claim result == offers(calendar, day, need)
+
   match need {
     :any_open_minute => calendar.is_open_on(day)
     :an_opening => calendar.opens_on(day)
@@ -72,6 +83,10 @@ fn meets(calendar: Calendar, day: Day, need: Need) -> Bool {
 }
 
 fn open_minutes(open: Hours) -> Int { open.sum(span => span.end - span.start) }
+
+spec fn improves_on(second: Calendar, first: Calendar, day: Day, need: Need) -> Bool {
+  offers(second, day, need) and not offers(first, day, need)
+}
 
 spec fn have_day(calendars: [Calendar], day: Day) -> Bool {
   every calendar in calendars { day < calendar.regular.size }
@@ -99,11 +114,11 @@ spec fn Nearby.is_truthful(
 fn Nearby.nearest(self, calendars: [Calendar], day: Day, closed: Size?, need: Need) -> Suggestion? {
   proved require calendars.size == @times.size and have_day(calendars, day)
   claim if result is some(found) {
-    @is_truthful(found, calendars, day, closed) and meets(calendars[found.pharmacy], day, need)
+    @is_truthful(found, calendars, day, closed) and offers(calendars[found.pharmacy], day, need)
   }
 
   claim every other in 0..calendars.size {
-    if other != closed and meets(calendars[other], day, need) and @times[other] is some(minutes) {
+    if other != closed and offers(calendars[other], day, need) and @times[other] is some(minutes) {
       result is some(found) and found.minutes <= minutes
     }
   }
@@ -112,12 +127,12 @@ fn Nearby.nearest(self, calendars: [Calendar], day: Day, closed: Size?, need: Ne
   for at, route in @routes {
     invariant if best is some(found) {
       @is_truthful(found, calendars, day, closed)
-        and meets(calendars[found.pharmacy], day, need)
+        and offers(calendars[found.pharmacy], day, need)
         and every i in at..@routes.size { found.minutes <= @routes[i].minutes }
     }
 
     invariant every i in 0..at {
-      if @routes[i].pharmacy != closed and meets(calendars[@routes[i].pharmacy], day, need) {
+      if @routes[i].pharmacy != closed and offers(calendars[@routes[i].pharmacy], day, need) {
         best is some(found) and found.minutes <= @routes[i].minutes
       }
     }
@@ -154,21 +169,34 @@ pub fn Nearby.advise(self, calendars: [Calendar], day: Day, closed: Size?) -> Ad
     }
   }
 
-  // Nobody is left with only night hours if another pharmacy opens by day.
+  // Nobody is left with only night hours if another pharmacy opens by day, nor with just the end of
+  // a night if another opens at all. They're sent no further for that than they have to be.
   claim every other in 0..calendars.size {
-    if other != closed and opens_by_day(calendars[other], day) and @times[other] is some(minutes) {
+    if other != closed
+        and @times[other] is some(minutes)
+        and offers(calendars[other], day, :daytime) {
       (result.other_times else result.nearest) is some(found)
-        and opens_by_day(calendars[found.pharmacy], day)
+        and offers(calendars[found.pharmacy], day, :daytime)
         and found.minutes <= minutes
     }
   }
 
-  // Nor with just the end of a night if another opens at all.
   claim every other in 0..calendars.size {
-    if other != closed and calendars[other].opens_on(day) and @times[other] is not none {
+    if other != closed
+        and @times[other] is some(minutes)
+        and offers(calendars[other], day, :an_opening) {
       (result.other_times else result.nearest) is some(found)
-        and calendars[found.pharmacy].opens_on(day)
+        and offers(calendars[found.pharmacy], day, :an_opening)
+        and (found.minutes <= minutes or offers(calendars[found.pharmacy], day, :daytime))
     }
+  }
+
+  // The second suggestion is the one exception to "none that's open is nearer". There is none
+  // unless it opens by day and the first doesn't, or it opens at all and the first doesn't.
+  claim if result.other_times is some(second) {
+    result.nearest is some(first)
+      and (improves_on(calendars[second.pharmacy], calendars[first.pharmacy], day, :daytime)
+        or improves_on(calendars[second.pharmacy], calendars[first.pharmacy], day, :an_opening))
   }
 
   nearest = @nearest(calendars, day, closed, :any_open_minute) else return Advice { nearest: none }

@@ -42,6 +42,22 @@ test "night duty is followed by the nearest that opens by day, or else by one th
   expect on_sunday([0, 5, 7], [closed, by_day, nights]).other_times is none
 }
 
+test "the end of a night is followed by the nearest that opens at all, or else by nothing" {
+  closed = weekend("closed", "closed")
+  ending = weekend("18:30-08:00", "closed")
+  evening = weekend("closed", "18:00-20:00")
+  expect on_sunday([0, 5, 30, 7], [closed, ending, evening, evening]).other_times?.pharmacy == 3
+  expect on_sunday([0, 5, 7, none], [closed, ending, ending, evening]).other_times is none
+}
+
+test "a night that lasts into the day is still not an opening of that date" {
+  closed = weekend("closed", "closed")
+  long_night = weekend("18:00-10:00", "closed")
+  by_day = weekend("closed", "16:00-18:00")
+  advice = on_sunday([0, 5, 7, 20], [closed, long_night, long_night, by_day])
+  expect advice.nearest?.pharmacy == 1 and advice.other_times?.pharmacy == 3
+}
+
 test "a pharmacy that can't be reached isn't suggested" {
   calendars = [weekend("closed", "closed"), weekend("closed", "10:00-12:00")]
   expect on_sunday([0, none], calendars) == Advice { nearest: none }

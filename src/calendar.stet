@@ -10,7 +10,9 @@ pub data Calendar {
   duty: List<Hours>,     // For each day, in addition to the regular hours.
 } where regular.size == duty.size
 
-spec fn Calendar.begun_on_covers(self, day: Int, minute: Int) -> Bool {
+// Whether an opening or a duty that begins on this date includes this minute, which may be past
+// midnight.
+pub spec fn Calendar.begun_on_covers(self, day: Int, minute: Int) -> Bool {
   0 <= day < @regular.size and (covers(@regular[day], minute) or covers(@duty[day], minute))
 }
 
@@ -30,6 +32,16 @@ pub fn Calendar.night_ends(self, day: Size) -> Minute {
 
 // Whether an opening or a duty begins on this date. If none does, it's a closed day.
 pub fn Calendar.opens_on(self, day: Day) -> Bool {
+  claim result == any minute in 0..midnight { @begun_on_covers(day, minute) }
+
+  prove if day < @regular.size and @regular[day].size > 0 {
+    @begun_on_covers(day, @regular[day][0].start)
+  }
+
+  prove if day < @regular.size and @duty[day].size > 0 {
+    @begun_on_covers(day, @duty[day][0].start)
+  }
+
   not @regular[day].is_empty() or not @duty[day].is_empty()
 }
 
