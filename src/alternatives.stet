@@ -1,7 +1,7 @@
 // Chooses the pharmacy to go to on a closed day.
 
 import ./calendar { Calendar }
-import ./hours { Hours, covers, midnight }
+import ./hours { Hours, covers, midnight, minutes_in }
 import ./year { Day }
 
 pub data Route { pharmacy: Size, minutes: Int }
@@ -9,7 +9,7 @@ pub data Route { pharmacy: Size, minutes: Int }
 // The pharmacies as seen from one town.
 pub type Nearby {
   pub readonly times: List<Int?>,  // For each pharmacy, or none if it can't be reached.
-  routes: List<Route>,             // The same, with the nearest first.
+  routes: List<Route>,  // The same, with the nearest first, and otherwise in their order.
 }
   claim every route in @routes {
     route.pharmacy < @times.size and @times[route.pharmacy] == route.minutes
@@ -20,7 +20,10 @@ pub type Nearby {
     }
   }
   claim every i in 0..@routes.size {
-    every j in i..@routes.size { @routes[i].minutes <= @routes[j].minutes }
+    every j in i + 1..@routes.size {
+      @routes[i].minutes < @routes[j].minutes
+        or (@routes[i].minutes == @routes[j].minutes and @routes[i].pharmacy < @routes[j].pharmacy)
+    }
   }
 
 pub fn Nearby.new(take times: List<Int?>) -> Nearby {
@@ -28,6 +31,11 @@ pub fn Nearby.new(take times: List<Int?>) -> Nearby {
 
   var routes = List<Route>()
   for pharmacy, time in times {
+    invariant every route in routes { route.pharmacy < pharmacy }
+    invariant every i in 0..routes.size {
+      every j in i + 1..routes.size { routes[i].pharmacy < routes[j].pharmacy }
+    }
+
     if time is some(minutes) { routes.push(Route { pharmacy, minutes }) }
   }
 
@@ -82,8 +90,6 @@ fn meets(calendar: Calendar, day: Day, need: Need) -> Bool {
   }
 }
 
-fn open_minutes(open: Hours) -> Int { open.sum(span => span.end - span.start) }
-
 spec fn improves_on(second: Calendar, first: Calendar, day: Day, need: Need) -> Bool {
   offers(second, day, need) and not offers(first, day, need)
 }
@@ -110,7 +116,21 @@ spec fn Nearby.is_truthful(
     }
 }
 
-// Of pharmacies that are equally near, it takes the one that's open longest on that date.
+// Whether `found` is nearer than the other pharmacy. If they're equally near, the one that's open
+// longest on that date wins, and then the one that's listed first.
+spec fn wins_over(
+  found: Suggestion,
+  other: Int,
+  minutes: Int,
+  calendars: [Calendar],
+  day: Day,
+) -> Bool {
+  if found.minutes != minutes { return found.minutes < minutes }
+  if not (found.pharmacy < calendars.size and 0 <= other < calendars.size) { return false }
+  longer_by = calendars[found.pharmacy].open_minutes(day) - calendars[other].open_minutes(day)
+  longer_by > 0 or (longer_by == 0 and found.pharmacy <= other)
+}
+
 fn Nearby.nearest(self, calendars: [Calendar], day: Day, closed: Size?, need: Need) -> Suggestion? {
   proved require calendars.size == @times.size and have_day(calendars, day)
   claim if result is some(found) {
@@ -119,7 +139,7 @@ fn Nearby.nearest(self, calendars: [Calendar], day: Day, closed: Size?, need: Ne
 
   claim every other in 0..calendars.size {
     if other != closed and offers(calendars[other], day, need) and @times[other] is some(minutes) {
-      result is some(found) and found.minutes <= minutes
+      result is some(found) and wins_over(found, other, minutes, calendars, day)
     }
   }
 
@@ -128,12 +148,17 @@ fn Nearby.nearest(self, calendars: [Calendar], day: Day, closed: Size?, need: Ne
     invariant if best is some(found) {
       @is_truthful(found, calendars, day, closed)
         and offers(calendars[found.pharmacy], day, need)
-        and every i in at..@routes.size { found.minutes <= @routes[i].minutes }
+        and minutes_in(found.hours) == calendars[found.pharmacy].open_minutes(day)
+        and every i in at..@routes.size {
+          found.minutes < @routes[i].minutes
+            or (found.minutes == @routes[i].minutes and found.pharmacy < @routes[i].pharmacy)
+        }
     }
 
     invariant every i in 0..at {
       if @routes[i].pharmacy != closed and offers(calendars[@routes[i].pharmacy], day, need) {
-        best is some(found) and found.minutes <= @routes[i].minutes
+        best is some(found)
+          and wins_over(found, @routes[i].pharmacy, @routes[i].minutes, calendars, day)
       }
     }
 
@@ -142,7 +167,7 @@ fn Nearby.nearest(self, calendars: [Calendar], day: Day, closed: Size?, need: Ne
 
     open = calendars[route.pharmacy].hours_on(day)
     prove calendars[route.pharmacy].is_open_on(day)
-    if best is not some(found) or open_minutes(open) > open_minutes(found.hours) {
+    if best is not some(found) or minutes_in(open) > minutes_in(found.hours) {
       best = Suggestion { pharmacy: route.pharmacy, minutes: route.minutes, hours: open }
     }
   }
@@ -197,6 +222,27 @@ pub fn Nearby.advise(self, calendars: [Calendar], day: Day, closed: Size?) -> Ad
     result.nearest is some(first)
       and (improves_on(calendars[second.pharmacy], calendars[first.pharmacy], day, :daytime)
         or improves_on(calendars[second.pharmacy], calendars[first.pharmacy], day, :an_opening))
+  }
+
+  // Ties are settled in the same way for both. The second competes with those that open by day if
+  // it does, and otherwise with those that open at all.
+  claim every other in 0..calendars.size {
+    if other != closed
+        and @times[other] is some(minutes)
+        and offers(calendars[other], day, :any_open_minute) {
+      result.nearest is some(first) and wins_over(first, other, minutes, calendars, day)
+    }
+  }
+
+  claim if result.other_times is some(second) {
+    every other in 0..calendars.size {
+      if other != closed
+          and @times[other] is some(minutes)
+          and offers(calendars[other], day, :an_opening) {
+        wins_over(second, other, minutes, calendars, day)
+          or improves_on(calendars[second.pharmacy], calendars[other], day, :daytime)
+      }
+    }
   }
 
   nearest = @nearest(calendars, day, closed, :any_open_minute) else return Advice { nearest: none }

@@ -21,6 +21,20 @@ test "a tie goes to the one that's open longest, and then to the first" {
   expect on_sunday([0, 9, 9, 9], calendars).nearest?.pharmacy == 2
 }
 
+test "a tie counts the night before, but not the minutes after midnight" {
+  closed = weekend("closed", "closed")
+  into_monday = weekend("closed", "16:00-08:00")
+  after_a_night = weekend("18:30-08:00", "10:00-10:01")
+  expect on_sunday([0, 9, 9], [closed, into_monday, after_a_night]).nearest?.pharmacy == 2
+}
+
+test "a tie for the second suggestion is settled in the same way" {
+  (short, long) = each(("10:00-12:00", "08:00-20:00"), ("18:00-19:00", "18:00-22:00"))
+  calendars = [weekend("closed", "closed"), weekend("18:30-08:00", "closed")]
+    + [short, long, long].map(open => weekend("closed", open))
+  expect on_sunday([0, 5, 9, 9, 9], calendars).other_times?.pharmacy == 3
+}
+
 test "the end of a night is followed by one that opens later, and is no alternative to itself" {
   night = weekend("18:30-08:00", "closed")
   expect on_sunday([0, 5, 7, 20], [night, night, night, weekend("closed", "10:00-12:00")])

@@ -24,6 +24,10 @@ pub spec fn Calendar.is_open_at(self, day: Int, minute: Int) -> Bool {
       or (day == 0 and minute < @carried_over))
 }
 
+pub spec fn Calendar.open_minutes(self, day: Int) -> Int {
+  range_list(0, midnight).count(minute => @is_open_at(day, minute))
+}
+
 // Until when the night before this date lasts, or else 0. The date may be one past the last.
 pub fn Calendar.night_ends(self, day: Size) -> Minute {
   if day == 0 { return @carried_over }
@@ -57,10 +61,20 @@ pub fn Calendar.is_open_on(self, day: Day) -> Bool {
 // Returns the open minutes of this date alone, from 00:00 to 24:00.
 pub fn Calendar.hours_on(self, day: Day) -> Hours {
   claim every minute: Int { covers(result, minute) == @is_open_at(day, minute) }
+  claim hours.minutes_in(result) == @open_minutes(day)
 
   var spans =
     (@regular[day] + @duty[day]).map(span => Span { ..span, end: min(span.end, midnight) })
   night_ends = @night_ends(day)
   if night_ends > 0 { spans.push(Span { start: 0, end: night_ends }) }
-  hours.merged(spans)
+  open = hours.merged(spans)
+
+  prove every span in open { covers(open, span.end - 1) }
+  proof hours.spans_add_up(open, midnight)
+  proof count_same(
+    range_list(0, midnight),
+    minute => covers(open, minute),
+    minute => @is_open_at(day, minute),
+  )
+  open
 }

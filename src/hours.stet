@@ -17,16 +17,24 @@ pub spec fn covers(spans: [Span], minute: Int) -> Bool {
   any span in spans { span.start <= minute < span.end }
 }
 
+// Whether the spans are in order, with a break between any two.
+pub spec fn is_merged(spans: [Span]) -> Bool {
+  every i in 0..spans.size {
+    every j in i + 1..spans.size { spans[i].end < spans[j].start }
+  }
+}
+
 // Returns the same minutes in order, in as few spans as possible, so that equal hours compare
 // equal.
 pub fn merged(spans: [Span]) -> Hours {
   claim every minute: Int { covers(result, minute) == covers(spans, minute) }
-  claim every at in 1..result.size { result[at - 1].end < result[at].start }
+  claim is_merged(result)
 
   sorted = spans.sorted_by(each => each.start)
   var joined = List<Span>()
   for at, span in sorted {
     invariant every minute: Int { covers(joined, minute) == covers(sorted[..at], minute) }
+    invariant is_merged(joined)
     invariant if joined.size > 0 {
       at > 0 and joined[joined.size - 1].start <= sorted[at - 1].start
     }
@@ -39,6 +47,33 @@ pub fn merged(spans: [Span]) -> Hours {
   }
 
   joined
+}
+
+pub fn minutes_in(spans: [Span]) -> Int { spans.sum(span => span.end - span.start) }
+
+pub spec fn minutes_before(spans: [Span], end: Int) -> Int {
+  range_list(0, end).count(minute => covers(spans, minute))
+}
+
+// Adding up the lengths of merged spans counts each open minute once.
+pub proof fn spans_add_up(spans: [Span], end: Int) {
+  require is_merged(spans), end >= 0, every span in spans { span.end <= end }
+  claim minutes_before(spans, end) == spans.sum(span => span.end - span.start)
+
+  if spans.last() is some(last) {
+    earlier = spans[..spans.size - 1]
+    spans_add_up(earlier, last.start)
+    range_list_join(0, last.start, last.end)
+    range_list_join(0, last.end, end)
+    count_same(
+      range_list(0, last.start),
+      minute => covers(spans, minute),
+      minute => covers(earlier, minute),
+    )
+    prove range_list(last.start, last.end).count(minute => covers(spans, minute))
+      == last.end - last.start
+    prove range_list(last.end, end).count(minute => covers(spans, minute)) == 0
+  }
 }
 
 // Returns the time on the next day until which these hours last, or 0 if they end by midnight.

@@ -132,15 +132,15 @@ class Language:
         return carried_over, [regular[day] | duty[day] for day in year_dates]
 
 
-def check_suggestion(directory, language, text, day, town, least):
-    """Returns the pharmacy that's suggested, which has to be `least` minutes away."""
+def check_suggestion(directory, language, text, day, town, least, expected):
+    """It has to name the `expected` pharmacy, which is `least` minutes away."""
     page, pharmacy, place, hours = re.search(
         r"href='\./(\w+)\.html#(\w+)'>\w+</a>, (.*)<br><span class='hours'>(.*)</span>", text).groups()
+    assert pharmacy == expected, (town, day, pharmacy, expected)
     assert page == directory.pharmacies[pharmacy]
     journey = "" if page == town else f" ({language.phrases['travel_time'].format(minutes=least)})"
     assert place == page.upper() + journey, (place, least)
     assert language.minutes(hours) == directory.open_on(pharmacy, day) != 0, (pharmacy, day)
-    return pharmacy
 
 
 def check_closed_days(directory, language, text, town, closed, routes):
@@ -158,10 +158,11 @@ def check_closed_days(directory, language, text, town, closed, routes):
             for meets in (directory.open_on, directory.opens_by_day, directory.begun_on):
                 if listed[day] and meets(listed[day][-1], day):
                     break
-                if nearest := next((route for route in others if meets(route[1], day)), None):
-                    pharmacy = check_suggestion(directory, language, paragraphs.pop(0), day, town, nearest[0])
-                    assert (nearest[0], pharmacy) in others and meets(pharmacy, day)
-                    listed[day].append(pharmacy)
+                if best := directory.best_of(others, day, meets):
+                    label = language.phrases["other_times"] + " " if listed[day] else ""
+                    assert paragraphs[0].startswith(label + "<a "), paragraphs[0]
+                    check_suggestion(directory, language, paragraphs.pop(0), day, town, *best)
+                    listed[day].append(best[1])
             assert not paragraphs
     assert sorted(listed) == [day for day in directory.dates if not closed or not directory.begun_on(closed, day)]
     return listed

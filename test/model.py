@@ -120,7 +120,7 @@ class Directory:
         return self.begun_on(pharmacy, day) & bits(9 * 60, 17 * 60)
 
     def by_distance(self, town):
-        """Each pharmacy that can be reached, as (minutes, pharmacy), with the nearest first."""
+        """Each pharmacy that can be reached, as (minutes, pharmacy), by distance and then as listed."""
         times, queue = {}, [(0, town)]
         while queue:
             minutes, here = heapq.heappop(queue)
@@ -128,4 +128,10 @@ class Directory:
                 times[here] = minutes
                 for there, more in self.roads[here].items():
                     heapq.heappush(queue, (minutes + more, there))
-        return sorted((times[t], p) for p, t in self.pharmacies.items() if t in times)
+        return sorted(((times[t], p) for p, t in self.pharmacies.items() if t in times), key=lambda route: route[0])
+
+    def best_of(self, routes, day, meets):
+        """Of the routes whose pharmacy `meets` a need, the nearest, then the longest open, then the first."""
+        least = next((minutes for minutes, p in routes if meets(p, day)), None)
+        tied = [(minutes, p) for minutes, p in routes if minutes == least and meets(p, day)]
+        return max(tied, key=lambda route: bin(self.open_on(route[1], day)).count("1"), default=None)
