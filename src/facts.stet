@@ -1,10 +1,11 @@
 // All that a town's page states, worked out once and in no language. Each edition only words it.
 
-import ./alternatives { Advice, Nearby }
+import ./alternatives { Advice, Nearby, Suggestion }
 import ./calendar { Calendar }
 import ./directory { Directory }
+import ./hours { midnight }
 import ./schedule { Schedule }
-import ./travel { Roads }
+import ./travel { Chain, Roads, is_quickest, leads }
 import ./year { Day, Year }
 
 // Where to go on these dates.
@@ -32,8 +33,14 @@ pub type Survey {
 }
   claim @calendars.size == @directory.pharmacies.size
   claim every calendar in @calendars { calendar.regular.size == @year.size() }
+  claim every at in 0..@calendars.size {
+    @calendars[at] == @directory.pharmacies[at].timetable.calendar(@year)
+  }
+  claim @roads.links == @directory.links
 
 pub fn Survey.new(take directory: Directory, year: Year) -> Survey {
+  claim identical(result.directory, old directory) and result.year == year
+
   calendars = directory.pharmacies.map(pharmacy => pharmacy.timetable.calendar(year))
   roads = Roads.new(directory.towns.size, directory.links)
   Survey { directory, year, calendars, roads }
@@ -44,12 +51,96 @@ pub fn Survey.has_holidays(self) -> Bool {
   @directory.pharmacies.any(each => each.timetable.holidays.any(date => date.year == @year.number))
 }
 
-pub fn Survey.facts(self, town: Size) -> Facts {
-  times = @roads.times_from(town)
-  nearby = Nearby.new(@directory.pharmacies.map(pharmacy => times[pharmacy.town]))
+spec fn Survey.is_measured_from(self, nearby: Nearby, town: Size) -> Bool {
+  nearby.times.size == @directory.pharmacies.size and every at, pharmacy in @directory.pharmacies {
+    is_quickest(nearby.times[at], @directory.links, town, pharmacy.town)
+  }
+}
 
+fn Survey.nearby(self, town: Size) -> Nearby {
+  claim @is_measured_from(result, town)
+
+  times = @roads.times_from(town)
+  Nearby.new(@directory.pharmacies.map(pharmacy => times[pharmacy.town]))
+}
+
+// Whether these are the town's own pharmacies, all of them and in their order.
+spec fn Survey.are_its_pharmacies(self, listings: [Listing], town: Size) -> Bool {
+  (every listing in listings { @directory.pharmacies.get(listing.pharmacy)?.town == town })
+    and (every i in 1..listings.size { listings[i - 1].pharmacy < listings[i].pharmacy })
+    and every at, pharmacy in @directory.pharmacies {
+      if pharmacy.town == town {
+        any listing in listings { listing.pharmacy == at }
+      }
+    }
+}
+
+// Whether a reader in this town who follows the suggestion finds an open door, after as long a trip
+// as it says.
+spec fn Survey.can_be_followed(self, found: Suggestion, town: Size, day: Day) -> Bool {
+  @is_open(found.pharmacy, day)
+    and @directory.pharmacies.get(found.pharmacy) is some(pharmacy)
+    and is_quickest(found.minutes, @directory.links, town, pharmacy.town)
+}
+
+spec fn Survey.is_open(self, pharmacy: Int, day: Day) -> Bool {
+  0 <= pharmacy < @calendars.size
+    and any minute in 0..midnight { @calendars[pharmacy].is_open_at(day, minute) }
+}
+
+// Whether nobody is sent to a shut door, or further than some way to an open one, or nowhere
+// although there is such a way.
+spec fn Survey.is_sound(self, advice: Advice, town: Size, day: Day, closed: Size?) -> Bool {
+  (advice.nearest is not some(first) or @can_be_followed(first, town, day))
+    and (advice.other_times is not some(second) or @can_be_followed(second, town, day))
+    and every other, pharmacy in @directory.pharmacies {
+      every chain: Chain {
+        if other != closed
+            and @is_open(other, day)
+            and leads(chain.journeys, @directory.links, town, pharmacy.town) {
+          advice.nearest is some(found) and found.minutes <= chain.minutes()
+        }
+      }
+    }
+}
+
+spec fn Survey.are_sound(self, referrals: [Referral], town: Size, closed: Size?) -> Bool {
+  every referral in referrals {
+    every day in referral.days { @is_sound(referral.advice, town, day, closed) }
+  }
+}
+
+pub fn Survey.facts(self, town: Size) -> Facts {
+  claim (result is :listings(_)) == any pharmacy in @directory.pharmacies { pharmacy.town == town }
+  claim if result is :listings(listings) { @are_its_pharmacies(listings, town) }
+
+  // Each has its own schedule, and its own closed days as seen from this town.
+  claim if result is :listings(listings) {
+    every listing in listings {
+      listing.schedule.expand(@year) == @calendars[listing.pharmacy]
+        and listing.closed_days == @referrals(@nearby(town), listing.pharmacy)
+        and @are_sound(listing.closed_days, town, listing.pharmacy)
+    }
+  }
+
+  claim if result is :no_pharmacy(referrals) {
+    referrals == @referrals(@nearby(town), none) and @are_sound(referrals, town, none)
+  }
+
+  nearby = @nearby(town)
   var listings = List<Listing>()
   for at, pharmacy in @directory.pharmacies {
+    invariant every listing in listings {
+      listing.pharmacy < at and @directory.pharmacies[listing.pharmacy].town == town
+    }
+
+    invariant every i in 1..listings.size { listings[i - 1].pharmacy < listings[i].pharmacy }
+    invariant every earlier in 0..at {
+      if @directory.pharmacies[earlier].town == town {
+        any listing in listings { listing.pharmacy == earlier }
+      }
+    }
+
     if pharmacy.town != town { continue }
     listings.push(Listing {
       pharmacy: at,
@@ -63,6 +154,10 @@ pub fn Survey.facts(self, town: Size) -> Facts {
 
 // With no pharmacy, every day is a closed day.
 fn Survey.is_closed(self, pharmacy: Size?, day: Day) -> Bool {
+  claim result
+    == (pharmacy is not some(at)
+      or not any minute in 0..midnight { @calendars[at].begun_on_covers(day, minute) })
+
   pharmacy is not some(at) or not @calendars[at].opens_on(day)
 }
 
@@ -85,6 +180,10 @@ fn Survey.referrals(self, nearby: Nearby, pharmacy: Size?) -> List<Referral> {
         and @is_closed(pharmacy, day)
         and referral.advice == nearby.advise(@calendars, day, pharmacy)
     }
+  }
+
+  claim every town: Size {
+    if @is_measured_from(nearby, town) { @are_sound(result, town, pharmacy) }
   }
 
   var referrals = List<Referral>()

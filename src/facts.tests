@@ -28,3 +28,22 @@ test sent_to {
   "bellinzona", "08-01" => "open"                      // It's on duty.
   "thusis", "01-17"     => "calanda 26"
 }
+
+test "a town lists its own pharmacies, and measures the way there and not the way back" {
+  directory = Directory.load(
+    name => example_file(name) + match name {
+      "pharmacies.csv" => "late,ilanz,Late,,\n"
+      "travel.csv" => "domat,chur,12\n"
+      else => ""
+    }
+  )
+  survey = Survey.new(directory, this_year)
+
+  :listings(in_ilanz) = survey.facts(2) else panic("Ilanz has pharmacies")
+  expect in_ilanz.map(listing => directory.pharmacies[listing.pharmacy].id) == ["rein", "late"]
+  expect in_ilanz[1].closed_days.sum(referral => referral.days.size) == 365
+
+  :no_pharmacy(from_domat) = survey.facts(1) else panic("Domat has none")
+  monday = from_domat.first_where(referral => referral.days.has(day_of("05-10")))
+  expect monday?.advice.nearest?.minutes == 12
+}

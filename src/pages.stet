@@ -17,6 +17,9 @@ pub fn write_site<E>(
   editions: [Edition],
   add: fn(Str, [u8]) fails E,
 ) -> List<Text> {
+  // Every edition of a town's page is made from the same facts, which are that town's.
+  claim before Printer.town_page(_, town, facts) { facts == survey.facts(town) }
+
   add("style.css", style)
   add("index.html", front_page(editions).text())
 

@@ -5,10 +5,10 @@ import ./directory { Link }
 // Journeys that are made one after another.
 pub spec data Chain { journeys: List<Link> }
 
-spec fn Chain.minutes(self) -> Int { @journeys.sum(journey => journey.minutes) }
+pub spec fn Chain.minutes(self) -> Int { @journeys.sum(journey => journey.minutes) }
 
 // Whether these journeys are all among `links`, and each sets out from where the last one arrived.
-spec fn leads(journeys: [Link], links: [Link], from: Int, to: Int) -> Bool {
+pub spec fn leads(journeys: [Link], links: [Link], from: Int, to: Int) -> Bool {
   last = journeys.last() else return from == to
   last.to == to and links.has(last) and leads(journeys[..journeys.size - 1], links, from, last.from)
 }
