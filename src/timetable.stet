@@ -77,10 +77,15 @@ pub fn Row.is_idle(self, holidays: Set<Date>) -> Bool {
   true
 }
 
-// Of the rows that apply, the one with the lowest rank counts.
-fn Row.rank(self) -> (Int, Bool) {
-  length = @period.map(period => time.days_between(period.first, period.last)) else Int.max_value()
-  (length, not @days.holidays)
+fn Row.length(self) -> Int {
+  @period.map(period => time.days_between(period.first, period.last)) else Int.max_value()
+}
+
+// Of two rows that apply on a date, the shorter one counts. They can only be equally long on a
+// holiday, if one gives holiday hours and the other closes the weekday.
+fn Row.overrides(self, other: Row) -> Bool {
+  if @length() != other.length() { return @length() < other.length() }
+  if @period == other.period { @days.holidays } else { other.days.holidays }
 }
 
 // Duty that begins on each date of a period.
@@ -91,7 +96,7 @@ pub data Timetable { rows: List<Row> = [], duties: List<Duty> = [], holidays: Se
 fn Timetable.hours_where(self, applies: fn(Row) -> Bool) -> Hours {
   var chosen: read Row? = none
   for row in @rows {
-    if applies(row) and (chosen is not some(best) or row.rank() < best.rank()) { chosen = row }
+    if applies(row) and (chosen is not some(best) or row.overrides(best)) { chosen = row }
   }
 
   chosen?.hours else []  // A day that no row names is closed.

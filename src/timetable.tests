@@ -48,6 +48,26 @@ test "a holiday is closed unless a row opens it, and a closure overrides that" {
   expect open_on(timetable, "05-06") == "closed"
 }
 
+// Ascension Day's hours, if a closure of 3 to 8 May meets holiday hours for this period.
+fn during_closure(period: Str) -> Text {
+  rows: List<Row> = [
+    row("mon-sat", "closed", "2027-05-03..2027-05-08"),
+    row("holiday", "10:00-12:00", period),
+  ]
+  holidays = Set.of([date_of("2027-05-06")])
+  open = open_on(Timetable { rows, holidays }, "05-06")
+  expect open_on(Timetable { rows: rows.reversed(), holidays }, "05-06") == open
+  open
+}
+
+test during_closure {
+  "2027-05-03..2027-05-08" => "10:00-12:00"  // The same period.
+  "2027-05-06..2027-05-10" => "10:00-12:00"  // A shorter one.
+  "2027-05-06..2027-05-11" => "closed"       // Another that's just as long.
+  "2027-05-01..2027-05-06" => "closed"
+  "2027-05-03..2027-05-09" => "closed"
+}
+
 test "duty adds to any day, and the night before the year counts" {
   timetable = Timetable {
     rows: [row("mon-fri", "08:00-18:00")],

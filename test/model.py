@@ -35,6 +35,10 @@ def dates_from(first, last):
     return [first + timedelta(n) for n in range((last - first).days + 1)]
 
 
+def length(row):
+    return row[3] - row[2] if row[2] else timedelta.max
+
+
 class Directory:
     def __init__(self, seed, year, town_count, pharmacy_count):
         rng = random.Random(seed)
@@ -64,6 +68,8 @@ class Directory:
         usual = rng.choice(USUAL)
         rows = [(day, usual if rng.random() < 0.75 else rng.choice(UNUSUAL), None, None) for day in WEEKDAYS[:6]]
         rows += [(day, rng.choice(UNUSUAL), None, None) for day in ("sun", "holiday") if rng.random() < 0.15]
+        if rng.random() < 0.2:
+            return rows + self.make_closure_over_holiday(rng)
         first = self.dates[0] - timedelta(30)
         for _ in range(rng.randint(0, 3)):
             first += timedelta(rng.randint(1, 90))
@@ -73,6 +79,12 @@ class Directory:
             rows.append(("daily", rng.choice(["closed", "08:00-14:00"]), inner, inner + timedelta(rng.choice([0, 13]))))
             first = last
         return rows
+
+    def make_closure_over_holiday(self, rng):
+        """A closed weekday and holiday hours, whose periods are often equal or equally long."""
+        day = rng.choice(sorted(day for day, place in self.holidays if place == "CH"))
+        return [(days, hours, day - timedelta(rng.randint(0, 1)), day + timedelta(rng.randint(0, 1)))
+                for days, hours in [(WEEKDAYS[day.weekday()], "closed"), ("holiday", "10:00-12:00")]]
 
     def make_duties(self, rng):
         starts = [rng.choice(self.dates) for _ in range(rng.randint(0, 6))]
@@ -106,10 +118,13 @@ class Directory:
         is_holiday = any((day, place) in self.holidays for place in ("CH", self.towns[town], town))
         weekday = WEEKDAYS[day.weekday()]
         rows = [row for row in self.rows[pharmacy] if not row[2] or row[2] <= day <= row[3]]
-        rows.sort(key=lambda row: (row[3] - row[2] if row[2] else timedelta.max, row[0] != "holiday"))
-        for days, hours, _, _ in rows:
-            if days in ("daily", "holiday" if is_holiday else weekday) or (days, hours) == (weekday, "closed"):
-                return minutes_of(hours)
+        named = [row for row in rows if row[0] in ("daily", "holiday" if is_holiday else weekday)]
+        if not named:
+            return 0
+        chosen = min(named, key=length)
+        closures = [row for row in rows if is_holiday and row[:2] == (weekday, "closed")]
+        if all(chosen[2:] == row[2:] or length(chosen) < length(row) for row in closures):
+            return minutes_of(chosen[1])
         return 0
 
     def open_on(self, pharmacy, day):
