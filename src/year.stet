@@ -4,7 +4,11 @@ import time { Date }
 
 pub type Weekday = mon | tue | wed | thu | fri | sat | sun
 
-pub fn weekday_of(date: Date) -> Weekday { Weekday.all[date.weekday() - 1] }
+pub fn weekday_of(date: Date) -> Weekday {
+  claim Int(result) + 1 == date.weekday()
+
+  Weekday.all[date.weekday() - 1]
+}
 
 // A date, as the number of days since 1 January of the edition's year.
 pub type Day = Int where 0 <= it < 366
@@ -33,12 +37,25 @@ fn Year.first(self) -> Date { Date { year: @number, month: 1, day: 1 } }
 // The last date of the year before.
 pub fn Year.eve(self) -> Date { Date { year: @number - 1, month: 12, day: 31 } }
 
-pub fn Year.date(self, day: Day) -> Date { Date.from_day_number(@first().day_number() + day) }
+pub fn Year.date(self, day: Day) -> Date {
+  claim result.day_number() == @eve().day_number() + 1 + day
 
-pub fn Year.weekday(self, day: Day) -> Weekday { Weekday.all[(@first().weekday() - 1 + day) % 7] }
+  proof time.date_round_trip_from_day(@first().day_number() + day)
+  Date.from_day_number(@first().day_number() + day)
+}
+
+pub fn Year.weekday(self, day: Day) -> Weekday {
+  claim if day < @size() { result == weekday_of(@date(day)) }
+
+  Weekday.all[(@first().weekday() - 1 + day) % 7]
+}
 
 // Returns none for a date in another year.
 pub fn Year.day_of(self, date: Date) -> Day? {
+  claim (result is not none) == (date.year == @number)
+  claim if result is some(day) { day < @size() and @date(day) == date }
+
+  proof time.epoch_day_round_trip(date)
   if date.year == @number { date.day_of_year() - 1 } else { none }
 }
 
