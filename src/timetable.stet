@@ -1,8 +1,10 @@
 // What the editor supplies for one pharmacy, and the calendar that follows from it.
 
+part timetable_rules
+
 import time { Date }
 import ./calendar { Calendar }
-import ./hours { Hours }
+import ./hours { Hours, covers, midnight }
 import ./week { Week }
 import ./year { Day, Weekday, Year, weekday_of }
 
@@ -93,9 +95,43 @@ pub data Duty { period: Period, hours: Hours }
 
 pub data Timetable { rows: List<Row> = [], duties: List<Duty> = [], holidays: Set<Date> = Set() }
 
+spec fn prevails(best: Row, rows: [Row], applies: fn(Row) -> Bool) -> Bool {
+  every other in rows {
+    if applies(other) and other != best { best.overrides(other) }
+  }
+}
+
+// Whether of any two equally long rows that apply, just one names holidays.
+spec fn Timetable.ties_are_settled(self, applies: fn(Row) -> Bool) -> Bool {
+  every a in @rows {
+    every b in @rows {
+      if applies(a) and applies(b) and a != b and a.length() == b.length() {
+        a.days.holidays != b.days.holidays
+      }
+    }
+  }
+}
+
 fn Timetable.hours_where(self, applies: fn(Row) -> Bool) -> Hours {
+  claim if not any row in @rows { applies(row) } { result.is_empty() }
+  claim if @ties_are_settled(applies) and any row in @rows { applies(row) } {
+    any best in @rows {
+      applies(best) and result == best.hours and prevails(best, @rows, applies)
+    }
+  }
+
   var chosen: read Row? = none
-  for row in @rows {
+  for at, row in @rows {
+    invariant if chosen is none {
+      every earlier in @rows[..at] { not applies(earlier) }
+    }
+
+    invariant if chosen is some(best) {
+      @rows.has(best)
+        and applies(best)
+        and (not @ties_are_settled(applies) or prevails(best, @rows[..at], applies))
+    }
+
     if applies(row) and (chosen is not some(best) or row.overrides(best)) { chosen = row }
   }
 
@@ -103,16 +139,31 @@ fn Timetable.hours_where(self, applies: fn(Row) -> Bool) -> Hours {
 }
 
 fn Timetable.regular_on(self, date: Date) -> Hours {
+  claim if @is_consistent() {
+    every minute: Int { covers(result, minute) == @rows_cover(date, minute) }
+  }
+
   is_holiday = @holidays.has(date)
   @hours_where(row => row.applies_on(date, is_holiday))
 }
 
 fn Timetable.duty_on(self, date: Date) -> Hours {
+  claim every minute: Int { covers(result, minute) == @duties_cover(date, minute) }
+
   hours.merged(@duties.filter(duty => duty.period.has(date)).flat_map(duty => duty.hours))
 }
 
 pub fn Timetable.calendar(self, year: Year) -> Calendar {
   claim result.regular.size == year.size()
+  claim if @is_consistent() { @is_stated_by(result, year) }
+
+  prove every date: Date {
+    if date.year == year.number {
+      date.day_of_year() <= year.size() and year.date(date.day_of_year() - 1) == date
+    }
+  } by {
+    prove year.day_of(date) == date.day_of_year() - 1
+  }
 
   Calendar {
     carried_over: hours.overrun(@regular_on(year.eve()) + @duty_on(year.eve())),

@@ -39,9 +39,13 @@ pub fn Year.eve(self) -> Date { Date { year: @number - 1, month: 12, day: 31 } }
 
 pub fn Year.date(self, day: Day) -> Date {
   claim result.day_number() == @eve().day_number() + 1 + day
+  claim if day < @size() { result.year == @number and result.day_of_year() == day + 1 }
 
+  date = Date.from_day_number(@first().day_number() + day)
   proof time.date_round_trip_from_day(@first().day_number() + day)
-  Date.from_day_number(@first().day_number() + day)
+  proof time.epoch_day_is_monotonic(date, @first())
+  proof time.epoch_day_is_monotonic(Date { year: @number, month: 12, day: 31 }, date)
+  date
 }
 
 pub fn Year.weekday(self, day: Day) -> Weekday {
