@@ -32,8 +32,15 @@ const cantons = "AG AI AR BE BL BS FR GE GL GR JU LU NE NW OW SG SH SO SZ TG TI 
 
 fn is_canton(text: Str) -> Bool { cantons.words().any(code => code == text) }
 
+// Whether no pharmacy has two rows of hours that clash.
+pub spec fn are_consistent(pharmacies: [Pharmacy]) -> Bool {
+  every pharmacy in pharmacies { pharmacy.timetable.is_consistent() }
+}
+
 // `file` returns the text of the file with that name.
 pub fn Directory.load<E>(file: fn(Str) -> Text fails E) -> Directory {
+  claim if succeeds { are_consistent(result.pharmacies) }
+
   (towns, town_ids) = read_towns(file("towns.csv"))
   holidays = read_holidays(file("holidays.csv"), towns, town_ids)
   (listed, pharmacy_ids) = read_pharmacies(file("pharmacies.csv"), town_ids, holidays)

@@ -2,7 +2,7 @@
 
 import ./alternatives { Advice, Nearby, Suggestion }
 import ./calendar { Calendar }
-import ./directory { Directory }
+import ./directory { Directory, are_consistent }
 import ./hours { midnight }
 import ./schedule { Schedule }
 import ./travel { Chain, Roads, is_quickest, leads }
@@ -36,9 +36,13 @@ pub type Survey {
   claim every at in 0..@calendars.size {
     @calendars[at] == @directory.pharmacies[at].timetable.calendar(@year)
   }
+  claim every at, pharmacy in @directory.pharmacies {
+    pharmacy.timetable.is_stated_by(@calendars[at], @year)
+  }
   claim @roads.links == @directory.links
 
 pub fn Survey.new(take directory: Directory, year: Year) -> Survey {
+  proved require are_consistent(directory.pharmacies)
   claim identical(result.directory, old directory) and result.year == year
 
   calendars = directory.pharmacies.map(pharmacy => pharmacy.timetable.calendar(year))
@@ -120,6 +124,16 @@ pub fn Survey.facts(self, town: Size) -> Facts {
       listing.schedule.expand(@year) == @calendars[listing.pharmacy]
         and listing.closed_days == @referrals(@nearby(town), listing.pharmacy)
         and @are_sound(listing.closed_days, town, listing.pharmacy)
+    }
+  }
+
+  // So each schedule gives back exactly the minutes that the editor supplied.
+  claim if result is :listings(listings) {
+    every listing in listings {
+      @directory.pharmacies[listing.pharmacy].timetable.is_stated_by(
+        listing.schedule.expand(@year),
+        @year,
+      )
     }
   }
 

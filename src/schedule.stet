@@ -56,6 +56,7 @@ pub fn Schedule.expand(self, year: Year) -> Calendar {
 // of thumb, but can't make it wrong, since `complete` lists whatever dates they miss.
 pub fn condense(timetable: Timetable, year: Year) -> Schedule {
   claim result.expand(year) == timetable.calendar(year)
+  claim if timetable.is_consistent() { timetable.is_stated_by(result.expand(year), year) }
 
   calendar = timetable.calendar(year)
   holidays = year.days().filter(day => timetable.holidays.has(year.date(day)))
