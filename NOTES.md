@@ -34,5 +34,7 @@
 - Pharmacies in the same town are 0 minutes apart. Of those that are equally near, the one that's open
   longest on that date is suggested, and then the first in pharmacies.csv.
 - A pharmacy that no chain of journeys leads to is never suggested.
-- On a disk that can't swap two folders in one step, a build leaves no pages for a moment.
+- On a disk that can't swap two folders in one step, a build leaves no pages for a moment. If it
+  fails just then, it puts the old ones back. If it's killed or can't do that, the next build does so
+  before it writes anything.
 - A build warns, and still succeeds, if the year has no holidays or a closed day has no alternative.

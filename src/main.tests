@@ -1,7 +1,7 @@
 // These tests run the real main on a simulated machine, with the example in the folder "in".
 import server/scenarios {
-  CommandResult, check_all_or_nothing, check_concurrent, read_file, remove_file, run_command,
-  write_file,
+  CommandResult, check_all_or_nothing, check_concurrent, main_host, read_file, remove_file,
+  run_command, write_file,
 }
 import ./fixtures { example, example_file }
 
@@ -166,6 +166,17 @@ test "whatever fails, the pages are all old or all new" with scenarios {
     }
 
     check_all_or_nothing("build new --year 2027 --out site")
+  })
+}
+
+test "on a disk that can't swap folders, a build leaves just the new pages" with scenarios {
+  with_two_sources(() => {
+    main_host().edit_disk(disk => disk.supports_swaps = false)
+    expect run_command("build old --year 2027 --out site") == CommandResult {}
+    expect run_command("build new --year 2027 --out site") == CommandResult {}
+    expect read_file("site/2027/de/towns/chur.html")?.contains("14:00–18:00") == true
+    expect read_file("site/.2027.old/style.css") is none
+    expect read_file("site/.2027.draft/style.css") is none
   })
 }
 

@@ -12,15 +12,17 @@ pub data NotOurs { folder: Text }
 pub fn replace<E>(out: Path, name: Str, fill: fn(fn(Str, [u8]) fails io.Error) fails E | io.Error) {
   folder = io.Folder.open_or_create(out)
   _lock = folder.lock()
+  draft = ".{name}.draft"
+  aside = ".{name}.old"  // Where the old pages wait, on a disk that can't swap folders.
+  put_back(folder, aside, name)
   has_old = folder.exists(name)
   if has_old and not folder.exists("{name}/{marker}") {
     fail NotOurs { folder: folder.name_of(name) }
   }
 
-  draft = ".{name}.draft"
-  folder.remove_tree(draft)  // A run that was killed may have left one.
+  clear_up(folder, draft, aside)  // A run that was killed may have left either.
   write_draft(folder, draft, fill) catch e {
-    discard(folder, draft)
+    try_to_clear_up(folder, draft, aside)
     fail e
   }
 
@@ -28,13 +30,21 @@ pub fn replace<E>(out: Path, name: Str, fill: fn(fn(Str, [u8]) fails io.Error) f
 
   if not folder.swap(draft, name) {
     // This disk can't swap folders, so there's a moment with no pages.
-    folder.remove_tree(".{name}.old")
-    folder.rename_new(name, ".{name}.old")
-    folder.rename_new(draft, name)
-    return discard(folder, ".{name}.old")
+    {
+      folder.rename_new(name, aside)
+      folder.rename_new(draft, name)
+    } catch e {
+      put_back(folder, aside, name)
+      fail e
+    }
   }
 
-  discard(folder, draft)
+  try_to_clear_up(folder, draft, aside)
+}
+
+// Restores the old pages if they were moved aside, and no new ones took their place.
+fn put_back(folder: io.Folder, aside: Str, name: Str) {
+  if folder.exists(aside) and not folder.exists(name) { folder.rename_new(aside, name) }
 }
 
 fn write_draft<E>(
@@ -53,7 +63,16 @@ fn write_draft<E>(
   folder.sync_tree(draft)
 }
 
+// Old pages are renamed before they're removed, so that a part of them is never put back.
+fn clear_up(folder: io.Folder, draft: Str, aside: Str) {
+  folder.remove_tree(draft)
+  if folder.exists(aside) {
+    folder.rename_new(aside, draft)
+    folder.remove_tree(draft)
+  }
+}
+
 // What's left over does no harm to the pages, and the next run tries again.
-fn discard(folder: io.Folder, name: Str) {
-  folder.remove_tree(name) catch e { Log.line("opening-hours: couldn't clear up: {e}") }
+fn try_to_clear_up(folder: io.Folder, draft: Str, aside: Str) {
+  clear_up(folder, draft, aside) catch e { Log.line("opening-hours: couldn't clear up: {e}") }
 }
