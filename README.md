@@ -10,6 +10,7 @@ names the nearest open pharmacy, with its hours and the travel time.
     tmp/opening-hours build example --year 2027 --out tmp/site
 
 Open tmp/site/2027/index.html. Each build replaces that year's whole folder, so keep nothing else in it.
+It also uses and removes .2027.draft and .2027.old beside that folder.
 2,100 towns and 1,800 pharmacies take about four seconds.
 
 `show` prints one schedule. `expand` turns printed lines back into each date's hours, using only the
@@ -57,26 +58,41 @@ phrases. The files are UTF-8, with commas or semicolons. Other columns than thes
 
 ## What's proved, checked and tested
 
-**Proved,** given each pharmacy's hours on each date and the travel times from the town:
+**Proved,** from the rows, holidays and journeys as they've been read, up to the facts that a page is
+made from:
+- Each date's hours are exactly what the weekly hours, seasons, holidays and duty give, by the rules
+  above and in NOTES.md. So is what's left of the night before the year. Rows that clash are refused.
 - A condensed schedule expands to exactly those hours, with duty and the minutes past midnight.
-- A suggested pharmacy is another one, it's open on that date, and its hours are its true ones.
+- A travel time is that of the quickest real chain of journeys, even if some take 0 minutes. A town
+  has no time only if no chain leads there.
+- A town lists exactly its own pharmacies, in order, each with its own schedule and closed days. Every
+  closed day gets the advice for that very date, measured from that town. In a town with no pharmacy,
+  every day does.
+- A suggested pharmacy is another one, it's open on that date, and its hours and travel time are its
+  true ones.
 - No open pharmacy that can be reached is nearer than the first suggestion, and there is a suggestion
   whenever such a one exists.
-- If the first is only open at night, the nearest that opens between 09:00 and 17:00 follows it.
-- Every closed day of a listing gets the advice for that very date.
+- If the first has no hours between 09:00 and 17:00 that begin on that date, the nearest that has
+  follows it. If there's none, and the first only finishes the night before, the nearest that opens at
+  all follows. In no other case is there a second suggestion.
+- Of those that are equally near, the one with the most open minutes on that date is suggested, and
+  then the first in pharmacies.csv. That holds for both suggestions.
+- All four editions of a town's page are given the same facts, which are that town's.
 
-The travel times are proved too: no journey would improve one, and each adds a real journey to
-another town's time.
+The proofs are about runs that finish. They don't rule out a crash, and they stop before any wording.
 
 **Checked on every run:** each schedule, list of dates and set of hours is read back from its printed
 text in each language. If one comes back different, the build stops and the old pages stay.
 
 **Only tested:**
-- Reading the files, and working out each date's hours from weeks, seasons, holidays and duty.
+- Reading the files. That includes what a cell of days or hours means, which pharmacy a row belongs
+  to, which holidays a town has, and that a time holds for the way back.
 - That a phrase such as "except Thursday afternoon" means to a reader what it means to the proof, and
-  that the right facts land on each page, the same in all four editions. The scripts in test/, which
-  need Python 3, compare the built pages with an independent model.
+  that each page prints all of its facts in the right places, the same in all four editions. The
+  scripts in test/, which need Python 3, compare the built pages with an independent model.
 - That a week has no shorter split into clauses. Seasons are chosen by rules of thumb.
-- That a failed or interrupted build leaves all the old pages or all the new ones.
+- That a failed or interrupted build leaves all the old pages or all the new ones. This is tested on
+  simulated disks, including ones that can't swap two folders. There, a build that's killed at the
+  wrong moment leaves no pages until the next one puts the old ones back.
 
 Nothing can check that a translation is right. NOTES.md has the open questions about the spec.
