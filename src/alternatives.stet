@@ -31,7 +31,6 @@ pub fn Nearby.new(take times: List<Int?>) -> Nearby {
 
   var routes = List<Route>()
   for pharmacy, time in times {
-    invariant every route in routes { route.pharmacy < pharmacy }
     invariant every i in 0..routes.size {
       every j in i + 1..routes.size { routes[i].pharmacy < routes[j].pharmacy }
     }
@@ -166,7 +165,6 @@ fn Nearby.nearest(self, calendars: [Calendar], day: Day, closed: Size?, need: Ne
     if route.pharmacy == closed or not meets(calendars[route.pharmacy], day, need) { continue }
 
     open = calendars[route.pharmacy].hours_on(day)
-    prove calendars[route.pharmacy].is_open_on(day)
     if best is not some(found) or minutes_in(open) > minutes_in(found.hours) {
       best = Suggestion { pharmacy: route.pharmacy, minutes: route.minutes, hours: open }
     }

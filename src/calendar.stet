@@ -53,8 +53,6 @@ pub fn Calendar.is_open_on(self, day: Day) -> Bool {
   require day < @regular.size
   claim result == any minute in 0..midnight { @is_open_at(day, minute) }
 
-  prove if @regular[day].size > 0 { @is_open_at(day, @regular[day][0].start) }
-  prove if @duty[day].size > 0 { @is_open_at(day, @duty[day][0].start) }
   @opens_on(day) or @night_ends(day) > 0
 }
 
@@ -71,10 +69,5 @@ pub fn Calendar.hours_on(self, day: Day) -> Hours {
 
   prove every span in open { covers(open, span.end - 1) }
   proof hours.spans_add_up(open, midnight)
-  proof count_same(
-    range_list(0, midnight),
-    minute => covers(open, minute),
-    minute => @is_open_at(day, minute),
-  )
   open
 }

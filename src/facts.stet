@@ -148,7 +148,6 @@ pub fn Survey.facts(self, town: Size) -> Facts {
       listing.pharmacy < at and @directory.pharmacies[listing.pharmacy].town == town
     }
 
-    invariant every i in 1..listings.size { listings[i - 1].pharmacy < listings[i].pharmacy }
     invariant every earlier in 0..at {
       if @directory.pharmacies[earlier].town == town {
         any listing in listings { listing.pharmacy == earlier }

@@ -34,7 +34,6 @@ pub fn merged(spans: [Span]) -> Hours {
   var joined = List<Span>()
   for at, span in sorted {
     invariant every minute: Int { covers(joined, minute) == covers(sorted[..at], minute) }
-    invariant is_merged(joined)
     invariant if joined.size > 0 {
       at > 0 and joined[joined.size - 1].start <= sorted[at - 1].start
     }
@@ -63,7 +62,6 @@ pub proof fn spans_add_up(spans: [Span], end: Int) {
   if spans.last() is some(last) {
     earlier = spans[..spans.size - 1]
     spans_add_up(earlier, last.start)
-    range_list_join(0, last.start, last.end)
     range_list_join(0, last.end, end)
     count_same(
       range_list(0, last.start),
@@ -72,7 +70,6 @@ pub proof fn spans_add_up(spans: [Span], end: Int) {
     )
     prove range_list(last.start, last.end).count(minute => covers(spans, minute))
       == last.end - last.start
-    prove range_list(last.end, end).count(minute => covers(spans, minute)) == 0
   }
 }
 

@@ -113,7 +113,6 @@ pub proof fn no_closure_is_lost(timetable: Timetable, year: Year, away: Row, day
   }
 
   prove every minute: Int { not timetable.rows_cover(year.date(day), minute) }
-  prove year.date(day).year == year.number and year.date(day).day_of_year() - 1 == day
 }
 
 // A pharmacy keeps its weekly hours on a date that isn't a holiday or in a season.
@@ -129,7 +128,5 @@ pub proof fn no_weekly_hours_are_lost(timetable: Timetable, year: Year, weekly: 
     if covers(weekly.hours, minute) { timetable.calendar(year).begun_on_covers(day, minute) }
   }
 
-  prove weekly.names_weekday_of(year.date(day))
   prove timetable.counts(weekly, year.date(day))
-  prove year.date(day).year == year.number and year.date(day).day_of_year() - 1 == day
 }

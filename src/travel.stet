@@ -28,7 +28,7 @@ pub spec fn is_quickest(time: Int?, links: [Link], from: Int, to: Int) -> Bool {
   }
 }
 
-// The journeys, sorted by the town that they set out from.
+// The journeys, grouped by the town that they set out from.
 pub type Roads { pub readonly links: ProofOnly<List<Link>>, pub readonly leaving: List<List<Link>> }
   claim every link in @links { link.from < @leaving.size and @leaving[link.from].has(link) }
   claim every town in 0..@leaving.size {
@@ -67,6 +67,7 @@ pub fn Roads.times_from(self, start: Size) -> List<Int?> {
   queue.push(Arrival { town: start, minutes: 0 }, is_sooner)
   proof staying_takes_no_time(@links, start)
   loop {
+    // Each time is that of a real chain, and a town stays queued while a shortcut may leave it.
     invariant times.size == @leaving.size and are_real(times, @links, start)
     invariant every link in @links {
       is_no_shortcut(link, times) or is_queued(link.from, times, queue.items())
@@ -105,6 +106,8 @@ pub fn Roads.times_from(self, start: Size) -> List<Int?> {
 
   times
 }
+
+// The rest is the proof of `times_from`.
 
 spec fn are_real(times: [Int?], links: [Link], start: Size) -> Bool {
   start < times.size and times[start] == 0 and every town in 0..times.size {

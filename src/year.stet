@@ -44,7 +44,6 @@ pub fn Year.date(self, day: Day) -> Date {
   date = Date.from_day_number(@first().day_number() + day)
   proof time.date_round_trip_from_day(@first().day_number() + day)
   proof time.epoch_day_is_monotonic(date, @first())
-  proof time.epoch_day_is_monotonic(Date { year: @number, month: 12, day: 31 }, date)
   date
 }
 
