@@ -129,6 +129,16 @@ test "a folder that isn't a build, or that holds the editor's files, is left alo
   })
 }
 
+test "the editor's files survive in a folder that a build uses for its own work" with scenarios {
+  with_example(() => {
+    folder = each("site/.2027.draft", "site/.2027.old")
+    for (name, contents) in example { write_file("{folder}/{name}", contents) }
+    result = run_command("build {folder} --year 2027 --out site")
+    expect read_file("{folder}/towns.csv") == example_file("towns.csv")
+    expect result.exit_code == 3
+  })
+}
+
 test "a year without holidays gets a warning" with scenarios {
   with_example(() => {
     expect run_command("build in --year 2028 --out site")
