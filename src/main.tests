@@ -139,6 +139,21 @@ test "the editor's files survive in a folder that a build uses for its own work"
   })
 }
 
+test "a build never removes the files that it's made from, even among old pages" with scenarios {
+  with_example(() => {
+    pages = each("site/2027", "site/.2027.draft", "site/.2027.old")
+    folder = pages + each("", "/de/in")
+    write_file("{pages}/.opening-hours", "")
+    for (name, contents) in example { write_file("{folder}/{name}", contents) }
+    result = run_command("build {folder} --year 2027 --out site")
+    for (name, _) in example { expect read_file("{folder}/{name}") == example_file(name) }
+    expect result == CommandResult {
+      exit_code: 3,
+      stderr: "opening-hours: FOLDER is inside the folder that a build replaces\n",
+    }
+  })
+}
+
 test "a year without holidays gets a warning" with scenarios {
   with_example(() => {
     expect run_command("build in --year 2028 --out site")

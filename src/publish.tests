@@ -122,3 +122,29 @@ test "half-removed old pages never come back, even if the editor has deleted the
   expect publish_with_a_mistake() fails BadPhrase {}
   expect seen() is :old_pages | :no_pages
 }
+
+// Found by watching builds, so that a new working folder is tried too.
+fn names_that_a_build_uses() -> List<Text> {
+  var names = Set<Text>()
+  for step in 0..=most_changes {
+    start_with_old_pages(:no_swaps)
+    _ = publish_until(step, :killed)
+    names.extend(io.list_names("site"))
+    io.remove_tree("site")
+  }
+
+  names.keys()
+}
+
+test "a file that no build made is never removed or moved, whatever its folder is called" {
+  name = each(names_that_a_build_uses())
+  start_with_old_pages(each(DiskKind.all))
+  if each(false, true) { io.remove_tree("site/2027") }
+  io.remove_tree("site/{name}")
+  io.make_folders("site/{name}/de")
+  io.save("site/{name}/de/both.html", "mine")
+
+  before = copy Fs.files
+  expect publish("new") fails NotOurs { folder: "site/{name}" }
+  expect Fs.files == before
+}
