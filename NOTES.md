@@ -23,6 +23,8 @@
 4. No pharmacy that's open on that date is nearer than the first one suggested.
 5. Every closed day has an alternative, or says that none can be reached.
 6. A run that fails or is cut short never leaves a mix of old and new pages.
+7. A build never removes or moves the files that it's made from, or those in a folder that no build
+   made.
 
 ## Other rules
 - Hours are by the clock on the wall, so the two nights on which the clocks change are like any other.

@@ -10,7 +10,8 @@ names the nearest open pharmacy, with its hours and the travel time.
     tmp/opening-hours build example --year 2027 --out tmp/site
 
 Open tmp/site/2027/index.html. Each build replaces that year's whole folder, so keep nothing else in it.
-It also uses and removes .2027.draft and .2027.old beside that folder.
+It also uses and removes .2027.draft and .2027.old beside that folder. It stops if one of the three
+holds the editor's files, or isn't empty and wasn't made by a build.
 2,100 towns and 1,800 pharmacies take about four seconds.
 
 `show` prints one schedule. `expand` turns printed lines back into each date's hours, using only the
@@ -91,6 +92,7 @@ text in each language. If one comes back different, the build stops and the old 
   that each page prints all of its facts in the right places, the same in all four editions. The
   scripts in test/, which need Python 3, compare the built pages with an independent model.
 - That a week has no shorter split into clauses. Seasons are chosen by rules of thumb.
+- That a build leaves alone the editor's files, and any folder that no build made.
 - That a failed or interrupted build leaves all the old pages or all the new ones. This is tested on
   simulated disks, including ones that can't swap two folders. There, a build that's killed at the
   wrong moment leaves no pages until the next one puts the old ones back.

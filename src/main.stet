@@ -60,8 +60,10 @@ fn build(folder: Path, out: Path, year: Year) {
   name = "{year.number}"
   var stranded = List<Text>()
   {
-    if io.is_within(folder, "{out}/{name}") {
-      fail Failure.cant_write("FOLDER is inside the folder that a build replaces")
+    for replaced in publish.folder_names(name) {
+      if io.is_within(folder, "{out}/{replaced}") {
+        fail Failure.cant_write("FOLDER is inside the folder that a build replaces")
+      }
     }
 
     publish.replace(out, name, add => stranded = pages.write_site(survey, editions, add))

@@ -3,23 +3,28 @@
 
 import io
 
-// A folder is only replaced if it has this file, which shows that an earlier run made it.
+// This file shows that a build made a folder. It's the first to be written and the last to be
+// removed, so even a build that's killed leaves no other file without it.
 const marker = ".opening-hours"
 
 pub data NotOurs { folder: Text }
+
+// All that a build may replace or remove: the pages, their draft, and where the old pages wait on a
+// disk that can't swap folders.
+pub fn folder_names(name: Str) -> [Text; 3] { [copy name, ".{name}.draft", ".{name}.old"] }
 
 // `fill` is given a function that saves one file of the site.
 pub fn replace<E>(out: Path, name: Str, fill: fn(fn(Str, [u8]) fails io.Error) fails E | io.Error) {
   folder = io.Folder.open_or_create(out)
   _lock = folder.lock()
-  draft = ".{name}.draft"
-  aside = ".{name}.old"  // Where the old pages wait, on a disk that can't swap folders.
-  put_back(folder, aside, name)
-  has_old = folder.exists(name)
-  if has_old and not folder.exists("{name}/{marker}") {
-    fail NotOurs { folder: folder.name_of(name) }
+  names = folder_names(name)
+  for used in names {
+    if is_foreign(folder, used) { fail NotOurs { folder: folder.name_of(used) } }
   }
 
+  [_, draft, aside] = names
+  put_back(folder, aside, name)
+  has_old = folder.exists(name)
   clear_up(folder, draft, aside)  // A run that was killed may have left either.
   write_draft(folder, draft, fill) catch e {
     try_to_clear_up(folder, draft, aside)
@@ -42,6 +47,12 @@ pub fn replace<E>(out: Path, name: Str, fill: fn(fn(Str, [u8]) fails io.Error) f
   try_to_clear_up(folder, draft, aside)
 }
 
+fn is_foreign(folder: io.Folder, name: Str) -> Bool {
+  folder.exists(name)
+    and not folder.exists("{name}/{marker}")
+    and not folder.list_names(name).is_empty()
+}
+
 // Restores the old pages if they were moved aside, and no new ones took their place.
 fn put_back(folder: io.Folder, aside: Str, name: Str) {
   if folder.exists(aside) and not folder.exists(name) { folder.rename_new(aside, name) }
@@ -52,8 +63,10 @@ fn write_draft<E>(
   draft: Str,
   fill: fn(fn(Str, [u8]) fails io.Error) fails E | io.Error,
 ) {
-  folder.make_folders(draft, durable: false)
-  folder.save("{draft}/{marker}", "Each build replaces this whole folder.\n", durable: false)
+  folder.make_folders(draft)
+
+  // A save would begin with a temporary file of another name.
+  folder.open_to_write("{draft}/{marker}").add("Each build replaces this whole folder.\n")
   fill((path, contents) => {
     full_path = "{draft}/{path}"
     folder.make_folders(full_path.cut_last('/').0, durable: false)
@@ -65,11 +78,20 @@ fn write_draft<E>(
 
 // Old pages are renamed before they're removed, so that a part of them is never put back.
 fn clear_up(folder: io.Folder, draft: Str, aside: Str) {
-  folder.remove_tree(draft)
+  remove_draft(folder, draft)
   if folder.exists(aside) {
     folder.rename_new(aside, draft)
-    folder.remove_tree(draft)
+    remove_draft(folder, draft)
   }
+}
+
+fn remove_draft(folder: io.Folder, draft: Str) {
+  if not folder.exists(draft) { return }
+  for name in folder.list_names(draft) {
+    if name != marker { folder.remove_tree("{draft}/{name}") }
+  }
+
+  folder.remove_tree(draft)
 }
 
 // What's left over does no harm to the pages, and the next run tries again.

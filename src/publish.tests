@@ -62,7 +62,7 @@ test "a build replaces the last one on any disk, and lasts through a power cut" 
 
 // A build makes fewer calls and changes than these. The tests check that.
 const most_calls = 200
-const most_changes = 40
+const most_changes = 60
 
 test "a build that meets one failure leaves all the old pages or all the new ones" {
   start_with_old_pages(each(DiskKind.all))
