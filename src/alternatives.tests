@@ -72,6 +72,19 @@ test "a night that lasts into the day is still not an opening of that date" {
   expect advice.nearest?.pharmacy == 1 and advice.other_times?.pharmacy == 3
 }
 
+test "a reader is told of the pharmacy whose duty lasts all day, until another's begins" {
+  closed = weekend("closed", "closed")
+  (until_evening, from_evening) =
+    (weekend("18:00-18:00", "closed"), weekend("closed", "18:00-18:00"))
+  expect on_sunday([0, 5, 7], [closed, from_evening, until_evening]).other_times
+    == Suggestion { pharmacy: 2, minutes: 7, hours: hours_of("00:00-18:00") }
+
+  // Nor are they sent past it to one that's further away.
+  calendars = [closed, from_evening, until_evening, weekend("closed", "10:00-12:00")]
+  expect on_sunday([0, 5, 7, 85], calendars).other_times?.pharmacy == 2
+  expect on_sunday([0, 9, 7, 85], calendars).other_times is none
+}
+
 test "a pharmacy that can't be reached isn't suggested" {
   calendars = [weekend("closed", "closed"), weekend("closed", "10:00-12:00")]
   expect on_sunday([0, none], calendars) == Advice { nearest: none }
