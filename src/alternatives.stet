@@ -115,6 +115,10 @@ spec fn Nearby.is_truthful(
     }
 }
 
+spec fn Suggestion.shows_daytime_hours(self) -> Bool {
+  any minute in 9 * 60..17 * 60 { covers(@hours, minute) }
+}
+
 // Whether `found` is nearer than the other pharmacy. If they're equally near, the one that's open
 // longest on that date wins, and then the one that's listed first.
 spec fn wins_over(
@@ -190,6 +194,24 @@ pub fn Nearby.advise(self, calendars: [Calendar], day: Day, closed: Size?) -> Ad
         result.nearest is some(found) and found.minutes <= minutes
       }
     }
+  }
+
+  // If a door within reach is open by day, a reader is shown daytime hours that are no further,
+  // however the editor wrote them. Once they've been shown some, they aren't sent on elsewhere.
+  claim every other in 0..calendars.size {
+    every minute in 9 * 60..17 * 60 {
+      if other != closed
+          and calendars[other].is_open_at(day, minute)
+          and @times[other] is some(minutes) {
+        (result.other_times else result.nearest) is some(found)
+          and found.shows_daytime_hours()
+          and found.minutes <= minutes
+      }
+    }
+  }
+
+  claim if result.nearest is some(first) and first.shows_daytime_hours() {
+    result.other_times is none
   }
 
   // Nobody is left with only night hours if another pharmacy opens by day, nor with just the end of
