@@ -3,12 +3,12 @@
 ## Open questions about the spec
 1. **Is a pharmacy "open on that date" if it's only open at night, as from 00:00 to 08:00?** Taken as
    yes, since one open minute makes the sentence true. But that's no help to someone who needs it at
-   noon. So a suggestion always shows its hours on that date, and one that doesn't open between 09:00
-   and 17:00 is followed, under "at other times", by the nearest that does. If there's none, one that
-   only finishes the night before is followed by the nearest that opens at all. Otherwise nothing
-   follows. That second suggestion is open on the date, but it's the one exception to "none that's
-   open is nearer". Only hours that begin on the date count as opening, so a night that lasts until
-   10:00, or even 18:00, is still followed by a second suggestion, and is never chosen as one.
+   noon. So a suggestion always shows its hours on that date, and one that's shut from 09:00 to 17:00
+   is followed, under "at other times", by the nearest that isn't. If there's none, one that only
+   finishes the night before is followed by the nearest that opens at all. Otherwise nothing follows.
+   That second suggestion is open on the date, but it's the one exception to "none that's open is
+   nearer". Any minute between 09:00 and 17:00 counts, so nothing follows a pharmacy that's open
+   until 10:00, whether from 08:00 or from the night before.
 2. **Is it a "closed day" for a pharmacy that only finishes the night before?** Taken as yes: a closed
    day is a date on which no opening and no duty begins. A pharmacy is never its own alternative.
 3. **Does the editor give a travel time for every pair of towns?** Taken as no. A time holds for the

@@ -73,9 +73,9 @@ made from:
   true ones.
 - No open pharmacy that can be reached is nearer than the first suggestion, and there is a suggestion
   whenever such a one exists.
-- If the first has no hours between 09:00 and 17:00 that begin on that date, the nearest that has
-  follows it. If there's none, and the first only finishes the night before, the nearest that opens at
-  all follows. In no other case is there a second suggestion.
+- If the first is shut from 09:00 to 17:00, the nearest that's open at some time between them follows
+  it. If there's none, and the first only finishes the night before, the nearest that opens at all
+  follows. In no other case is there a second suggestion.
 - Of those that are equally near, the one with the most open minutes on that date is suggested, and
   then the first in pharmacies.csv. That holds for both suggestions.
 - All four editions of a town's page are given the same facts, which are that town's.

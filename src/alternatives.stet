@@ -52,8 +52,10 @@ pub data Advice { nearest: Suggestion?, other_times: Suggestion? = none }
 const daytime_begins = 9 * 60
 const daytime_ends = 17 * 60
 
-fn opens_by_day(calendar: Calendar, day: Day) -> Bool {
-  is_by_day(calendar.regular[day]) or is_by_day(calendar.duty[day])
+fn is_open_by_day(calendar: Calendar, day: Day) -> Bool {
+  calendar.night_ends(day) > daytime_begins
+    or is_by_day(calendar.regular[day])
+    or is_by_day(calendar.duty[day])
 }
 
 fn is_by_day(open: Hours) -> Bool {
@@ -75,7 +77,7 @@ spec fn offers(calendar: Calendar, day: Day, need: Need) -> Bool {
   match need {
     :any_open_minute => any minute in 0..midnight { calendar.is_open_at(day, minute) }
     :an_opening => any minute in 0..midnight { calendar.begun_on_covers(day, minute) }
-    :daytime => any minute in 9 * 60..17 * 60 { calendar.begun_on_covers(day, minute) }
+    :daytime => any minute in 9 * 60..17 * 60 { calendar.is_open_at(day, minute) }
   }
 }
 
@@ -85,7 +87,7 @@ fn meets(calendar: Calendar, day: Day, need: Need) -> Bool {
   match need {
     :any_open_minute => calendar.is_open_on(day)
     :an_opening => calendar.opens_on(day)
-    :daytime => opens_by_day(calendar, day)
+    :daytime => is_open_by_day(calendar, day)
   }
 }
 
@@ -214,8 +216,9 @@ pub fn Nearby.advise(self, calendars: [Calendar], day: Day, closed: Size?) -> Ad
     result.other_times is none
   }
 
-  // Nobody is left with only night hours if another pharmacy opens by day, nor with just the end of
-  // a night if another opens at all. They're sent no further for that than they have to be.
+  // Nobody is left with only night hours if another pharmacy is open by day, nor with just the
+  // early end of a night if another opens at all. They're sent no further for that than they have
+  // to be.
   claim every other in 0..calendars.size {
     if other != closed
         and @times[other] is some(minutes)
@@ -231,21 +234,21 @@ pub fn Nearby.advise(self, calendars: [Calendar], day: Day, closed: Size?) -> Ad
         and @times[other] is some(minutes)
         and offers(calendars[other], day, :an_opening) {
       (result.other_times else result.nearest) is some(found)
-        and offers(calendars[found.pharmacy], day, :an_opening)
-        and (found.minutes <= minutes or offers(calendars[found.pharmacy], day, :daytime))
+        and (offers(calendars[found.pharmacy], day, :daytime)
+          or (offers(calendars[found.pharmacy], day, :an_opening) and found.minutes <= minutes))
     }
   }
 
   // The second suggestion is the one exception to "none that's open is nearer". There is none
-  // unless it opens by day and the first doesn't, or it opens at all and the first doesn't.
+  // unless it's open by day and the first isn't, or it opens at all and the first doesn't.
   claim if result.other_times is some(second) {
     result.nearest is some(first)
       and (improves_on(calendars[second.pharmacy], calendars[first.pharmacy], day, :daytime)
         or improves_on(calendars[second.pharmacy], calendars[first.pharmacy], day, :an_opening))
   }
 
-  // Ties are settled in the same way for both. The second competes with those that open by day if
-  // it does, and otherwise with those that open at all.
+  // Ties are settled in the same way for both. The second competes with those that are open by day
+  // if it is, and otherwise with those that open at all.
   claim every other in 0..calendars.size {
     if other != closed
         and @times[other] is some(minutes)
@@ -258,7 +261,8 @@ pub fn Nearby.advise(self, calendars: [Calendar], day: Day, closed: Size?) -> Ad
     every other in 0..calendars.size {
       if other != closed
           and @times[other] is some(minutes)
-          and offers(calendars[other], day, :an_opening) {
+          and (offers(calendars[other], day, :daytime)
+            or offers(calendars[other], day, :an_opening)) {
         wins_over(second, other, minutes, calendars, day)
           or improves_on(calendars[second.pharmacy], calendars[other], day, :daytime)
       }
@@ -267,7 +271,7 @@ pub fn Nearby.advise(self, calendars: [Calendar], day: Day, closed: Size?) -> Ad
 
   nearest = @nearest(calendars, day, closed, :any_open_minute) else return Advice { nearest: none }
   calendar = calendars[nearest.pharmacy]
-  if opens_by_day(calendar, day) { return Advice { nearest } }
+  if is_open_by_day(calendar, day) { return Advice { nearest } }
 
   by_day = @nearest(calendars, day, closed, :daytime)
   if by_day is not none or calendar.opens_on(day) { return Advice { nearest, other_times: by_day } }

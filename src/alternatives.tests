@@ -64,12 +64,12 @@ test "the end of a night is followed by the nearest that opens at all, or else b
   expect on_sunday([0, 5, 7, none], [closed, ending, ending, evening]).other_times is none
 }
 
-test "a night that lasts into the day is still not an opening of that date" {
-  closed = weekend("closed", "closed")
-  long_night = weekend("18:00-10:00", "closed")
-  by_day = weekend("closed", "16:00-18:00")
-  advice = on_sunday([0, 5, 7, 20], [closed, long_night, long_night, by_day])
-  expect advice.nearest?.pharmacy == 1 and advice.other_times?.pharmacy == 3
+test "a night is open by day only if it lasts past 09:00, however it's written" {
+  (end, second) = each(("09:00", Size.of(3)), ("09:01", none), ("10:00", none))
+  night = each(weekend("18:00-{end}", "closed"), weekend("18:00-24:00", "00:00-{end}"))
+  calendars = [weekend("closed", "closed"), night, night, weekend("closed", "16:00-18:00")]
+  advice = on_sunday([0, 5, 7, 20], calendars)
+  expect advice.nearest?.pharmacy == 1 and advice.other_times?.pharmacy == second
 }
 
 test "a reader is told of the pharmacy whose duty lasts all day, until another's begins" {

@@ -154,9 +154,9 @@ def check_closed_days(directory, language, text, town, closed, routes):
             if not any(directory.open_on(p, day) for _, p in others):
                 assert paragraphs == [language.phrases["none_open"]]
                 continue
-            # Each need gets a suggestion unless the last one meets it, or no pharmacy does.
-            for meets in (directory.open_on, directory.opens_by_day, directory.begun_on):
-                if listed[day] and meets(listed[day][-1], day):
+            # Each need gets a suggestion unless the last one meets it or is open by day, or none meets it.
+            for meets in (directory.open_on, directory.open_by_day, directory.begun_on):
+                if any(meets(last, day) or directory.open_by_day(last, day) for last in listed[day][-1:]):
                     break
                 if best := directory.best_of(others, day, meets):
                     label = language.phrases["other_times"] + " " if listed[day] else ""

@@ -16,7 +16,7 @@ DAY = 1440
 USUAL = ["08:00-18:30", "08:00-12:00 13:30-18:30", "07:45-12:15 14:00-18:00"]
 UNUSUAL = USUAL + ["closed", "08:00-12:00", "07:45-12:15", "13:30-18:30", "12:00-18:30",
                    "08:00-20:00", "09:00-12:00 13:30-18:30", "00:00-24:00", "20:00-02:00"]
-DUTY = ["18:30-08:00", "08:00-08:00", "18:00-24:00", "10:00-12:00 17:00-09:00"]
+DUTY = ["18:30-08:00", "08:00-08:00", "18:00-24:00", "10:00-12:00 17:00-09:00", "18:00-18:00"]
 
 
 def bits(start, end):
@@ -131,8 +131,8 @@ class Directory:
         night = self.begun_on(pharmacy, day - timedelta(1)) >> DAY
         return (self.begun_on(pharmacy, day) | night) & bits(0, DAY)
 
-    def opens_by_day(self, pharmacy, day):
-        return self.begun_on(pharmacy, day) & bits(9 * 60, 17 * 60)
+    def open_by_day(self, pharmacy, day):
+        return self.open_on(pharmacy, day) & bits(9 * 60, 17 * 60)
 
     def by_distance(self, town):
         """Each pharmacy that can be reached, as (minutes, pharmacy), by distance and then as listed."""
