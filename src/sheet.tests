@@ -12,3 +12,8 @@ test names {
 }
 
 expect names("id,name\n1,Chur\n2\n").starts_with("a.csv, line 3: ")
+
+test "a column of notes may have a semicolon in its name, or the name of another" {
+  expect names("id,name,\"note; internal\"\n1,Chur,\n") == "2 Chur"
+  expect names("id,note,name,note\n1,a,Chur,b\n") == "2 Chur"
+}
