@@ -17,3 +17,29 @@ test "a column of notes may have a semicolon in its name, or the name of another
   expect names("id,name,\"note; internal\"\n1,Chur,\n") == "2 Chur"
   expect names("id,note,name,note\n1,a,Chur,b\n") == "2 Chur"
 }
+
+table Note   | text: Str {
+  empty      | ""
+  plain      | "note"
+  semicolons | "a; b; c; d"
+  commas     | "a, b, c, d"
+  quoted     | "\"a\""
+  two_lines  | "a\nb"
+}
+
+// Notes with a heading and a cell, before, between and after the two columns that are read.
+test "other columns and blank lines never change what's read" (
+  notes: [List<(Note, Note)>; 3],
+  has_semicolons: Bool,
+  has_blank_line: Bool,
+) {
+  var writer = csv.Writer.for_programs(if has_semicolons { ';' } else { ',' })
+  headings = notes.map(group => group.map(((heading, _)) => copy heading.text))
+  cells = notes.map(group => group.map(((_, cell)) => copy cell.text))
+  writer.write_row(headings[0] + ["id"] + headings[1] + ["name"] + headings[2])
+  writer.write_row(cells[0] + ["1"] + cells[1] + ["Biel; Bienne, BE"] + cells[2])
+
+  text = "{if has_blank_line { "\n" } else { "" }}{writer.take_text()}"
+  expect rows("a.csv", text, ["id", "name"]).map(row => "{row.get("id")} {row.get("name")}")
+    == ["1 Biel; Bienne, BE"]
+}
