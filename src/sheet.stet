@@ -34,22 +34,40 @@ pub fn rows(file: Str, text: Str, columns: [Str]) -> List<Row> {
   }
 }
 
+// A spreadsheet with Swiss settings writes semicolons. A note's heading may have either mark, so
+// the separator is the one that finds more of the columns.
+fn separator_of(text: Str, columns: [Str]) -> csv.Separator {
+  if count_headings(text, ';', columns) > count_headings(text, ',', columns) { ';' } else { ',' }
+}
+
+// Returns -1 if the header can't be read at all, as when its quotes are for the other separator.
+fn count_headings(text: Str, separator: csv.Separator, columns: [Str]) -> Int {
+  var reader = csv.reader(text, separator)
+  _ = reader.next() catch _ { return -1 }
+  columns.count(column => reader.row.any(name => name == column))
+}
+
+// csv.named_reader would refuse two columns of notes with the same heading.
 fn read_rows(file: Str, text: Str, columns: [Str]) -> List<Row> {
-  // A spreadsheet with Swiss settings writes semicolons.
-  var reader = csv.named_reader(text, if text.cut('\n').0.has(';') { ';' } else { ',' })
+  var reader = csv.reader(text, separator_of(text, columns))
+  header: List<Text> = if reader.next() { reader.row } else { [] }
+  var positions = Map<Text, Size>()
   for column in columns {
-    if not reader.names.any(name => name == column) {
-      fail Mistake { file, line: 1, message: "there's no column called {column}" }
+    positions[column] = header.find_where(name => name == column)
+      else fail Mistake { file, line: reader.line, message: "there's no column called {column}" }
+    if header.count(name => name == column) > 1 {
+      fail csv.ParseError { line: reader.line, kind: :duplicate_column }
     }
   }
 
   var found = List<Row>()
   while reader.next() {
-    var cells = Map<Text, Text>()
-    for column in columns {
-      cells[column] = tidy(reader.get(column) else panic("it's in the header"))
+    if reader.row.size != header.size {
+      fail csv.ParseError { line: reader.line, kind: :wrong_cell_count }
     }
 
+    var cells = Map<Text, Text>()
+    for column, at in positions { cells[column] = tidy(reader.row[at]) }
     if cells.any((_, cell) => not cell.is_empty()) {
       found.push(Row { file, line: reader.line, cells })
     }

@@ -9,6 +9,11 @@ test names {
   "id,name\n1,\"Sils\nMaria\"\n"          => "2 Sils Maria"
   "id\n1\n"                               => "a.csv, line 1: there's no column called name"
   ""                                      => "a.csv, line 1: there's no column called id"
+  "\nid;note\n"                           => "a.csv, line 2: there's no column called name"
+  "\"Nr\";\"Ort\"\n"                      => "a.csv, line 1: there's no column called id"
+  "id,name,name\n1,Chur,Coire\n"          => "a.csv, line 1: two columns have the same name"
+  "id,name\n1,Biel,Bienne\n"              => "a.csv, line 2: a row has a different number of cells than the header"
+  "\"id\";\"name\"\n1;Chur\n"             => "2 Chur"
 }
 
 expect names("id,name\n1,Chur\n2\n").starts_with("a.csv, line 3: ")
