@@ -11,9 +11,21 @@
    until 10:00, whether from 08:00 or from the night before.
 2. **Is it a "closed day" for a pharmacy that only finishes the night before?** Taken as yes: a closed
    day is a date on which no opening and no duty begins. A pharmacy is never its own alternative.
+   So a Sunday with only a duty from 18:30 gets no alternative, though the door is shut all day. And
+   a Sunday on which Saturday's duty lasts until 18:00 gets one, or says that none is open. The other
+   choice is to call a date closed if the door is shut from 09:00 to 17:00.
 3. **Does the editor give a travel time for every pair of towns?** Taken as no. A time holds for the
    way back too, unless that has its own. The quickest chain of journeys counts, even where a slower
    direct one is given.
+4. **Does "afternoon" include the evening, and "morning" the night?** Taken as yes. So "daily
+   00:00–24:00 except Sunday afternoon" means shut from noon to midnight, and a reader might come at
+   22:00. The legend only says where the morning ends. The other choice is to print the times for
+   such long days.
+5. **Is a `holiday` row a slip if its period has no holiday?** Taken as no, so it does nothing.
+   `holiday,closed,2027-12-24` leaves the pharmacy listed as open, with no warning, unless
+   holidays.csv has that date. The other choice is to refuse the row.
+6. **Does the editor give each date its own row?** Taken as no. Weeks are only found in rows that
+   span them, so a year of single dates prints the right hours, but lists each Saturday by its date.
 
 ## Rules that must always hold
 1. A printed schedule gives back exactly the minutes that the editor supplied, including duty that
@@ -32,6 +44,8 @@
 - A row that closes a weekday also closes a holiday that falls on it, unless a row for the same
   period or a shorter one gives holiday hours.
 - A dated row whose weekdays don't occur in its period, or only as holidays, is refused as a slip.
+- Two rows clash if they name the same weekday and their periods overlap, with neither inside the
+  other, even if that weekday doesn't occur in the overlap.
 - A run stops at the first mistake in the files, and names its file and line.
 - Pharmacies in the same town are 0 minutes apart. Of those that are equally near, the one that's open
   longest on that date is suggested, and then the first in pharmacies.csv.

@@ -80,7 +80,8 @@ made from:
   then the first in pharmacies.csv. That holds for both suggestions.
 - All four editions of a town's page are given the same facts, which are that town's.
 
-The proofs are about runs that finish. They don't rule out a crash, and they stop before any wording.
+The proofs are about runs that finish. They don't rule out a crash, or that good files are refused,
+and they stop before any wording.
 
 **Checked on every run:** each schedule, list of dates and set of hours is read back from its printed
 text in each language. If one comes back different, the build stops and the old pages stay.
