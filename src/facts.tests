@@ -27,6 +27,8 @@ test sent_to {
   "domat", "05-10"      => "calanda 9"                 // It has no pharmacy.
   "bellinzona", "08-01" => "open"                      // It's on duty.
   "thusis", "01-17"     => "calanda 26"
+  "ilanz", "07-03"      => "calanda 35"  // It's shut between two nights of duty.
+  "ilanz", "07-04"      => "calanda 35"
 }
 
 test "a town lists its own pharmacies, and measures the way there and not the way back" {

@@ -3,7 +3,8 @@ import server/scenarios {
   CommandResult, check_all_or_nothing, check_concurrent, main_host, read_file, remove_file,
   run_command, write_file,
 }
-import ./fixtures { example, example_file }
+import ./fixtures { day_of, example, example_file, phrases_of, this_year }
+import ./year { Day }
 
 fn with_example(scene: fn()) {
   names = example.map(file => "in/{file.0}")
@@ -209,5 +210,67 @@ test "two builds at once act as if one ran after the other" with scenarios {
   set_time_limit(120s)
   with_two_sources(() => {
     check_concurrent("build old --year 2027 --out site", "build new --year 2027 --out site")
+  })
+}
+
+// Pharmacy a in Chur, whose only holiday is Christmas Day, with these rows of hours.csv.
+fn with_rows(rows: [Str], scene: fn()) {
+  scenarios.run(main, autostart: false, () => {
+    write_small_source("in", "closed")
+    write_file("in/hours.csv", "pharmacy,days,hours,from,to\n{rows.join("\n")}\n")
+    write_file("in/holidays.csv", "date,place\n2027-12-25,CH\n")
+    scene()
+  })
+}
+
+fn add_rows(name: Str, rows: [Str]) {
+  so_far = read_file("in/{name}") else panic("the source has that file")
+  write_file("in/{name}", "{so_far}{rows.join("\n")}\n")
+}
+
+// The dates and the advice in each row of the closed days on Chur's German page.
+fn closed_days_in_chur() -> List<(List<Day>, Text)> {
+  page = read_file("site/2027/de/towns/chur.html") else panic("it was built")
+  page.lines().filter_map(line => {
+    (dates, advice) = (try line.strip_prefix("<tr><td>")).cut_text("</td><td>")
+    days = reading.dates(dates, phrases_of(:de), this_year) else panic("a page's dates can be read")
+    (days, copy try (try advice).strip_suffix("</td></tr>"))
+  })
+}
+
+fn sundays() -> List<Day> {
+  this_year.days().filter(day => this_year.weekday(day) == :sun)
+}
+
+test "a Sunday is a closed day unless a duty lasts past 09:00" with scenarios {
+  with_rows(["a,mon-sat,08:00-18:30,,", "b,daily,09:00-18:00,,"], () => {
+    add_rows("towns.csv", ["ilanz,GR,Ilanz,,,,"])
+    add_rows("pharmacies.csv", ["b,ilanz,B,,"])
+    add_rows("travel.csv", ["chur,ilanz,30"])
+    add_rows("duty.csv", [
+      "a,18:30-08:00,2027-01-11,2027-01-17",
+      "a,18:00-18:00,2027-01-23,",
+      "a,18:30-09:00,2027-01-30,",
+    ])
+    expect run_command(build_command) == CommandResult {}
+
+    [(days, advice)] = closed_days_in_chur() else panic("each date has the same advice")
+    expect days.has(day_of("01-17")) and days.has(day_of("01-31"))
+    expect days == (sundays().filter(day => day != day_of("01-24")) + [day_of("12-25")]).sorted()
+    expect advice
+      == "<p><a href='./ilanz.html#b'>B</a>, Ilanz (30 Min. entfernt)"
+        + "<br><span class='hours'>09:00–18:00</span></p>"
+  })
+}
+
+test "a pharmacy that opens at 17:00 is closed that day, and isn't its own alternative"
+    with scenarios {
+  with_rows(["a,mon-sat holiday,08:00-18:30,,", "a,sun,17:00-22:00,,"], () => {
+    expect run_command(build_command) == CommandResult {
+      stderr: "opening-hours: warning: on some dates, no open pharmacy can be reached from chur\n",
+    }
+
+    expect closed_days_in_chur()
+      == [(sundays(), "<p>Keine andere erreichbare Apotheke ist offen.</p>")]
   })
 }
