@@ -13,6 +13,10 @@ pub data Referral { days: List<Day>, advice: Advice }
 
 pub data Listing { pharmacy: Size, schedule: Schedule, closed_days: List<Referral> }
 
+spec fn Listing.lists_as_closed(self, day: Day) -> Bool {
+  any referral in @closed_days { referral.days.has(day) }
+}
+
 pub type Facts = listings(List<Listing>) | no_pharmacy(List<Referral>)
 
 // Whether there's a closed day with no alternative.
@@ -134,6 +138,17 @@ pub fn Survey.facts(self, town: Size) -> Facts {
         listing.schedule.expand(@year),
         @year,
       )
+    }
+  }
+
+  // A date is listed as closed exactly if those minutes leave the door shut from 09:00 to 17:00.
+  claim if result is :listings(listings) {
+    every listing in listings {
+      every day in 0..@year.size() {
+        listing.lists_as_closed(day) == every minute in 9 * 60..17 * 60 {
+          not listing.schedule.expand(@year).is_open_at(day, minute)
+        }
+      }
     }
   }
 

@@ -164,7 +164,7 @@ def check_closed_days(directory, language, text, town, closed, routes):
                     check_suggestion(directory, language, paragraphs.pop(0), day, town, *best)
                     listed[day].append(best[1])
             assert not paragraphs
-    assert sorted(listed) == [day for day in directory.dates if not closed or not directory.begun_on(closed, day)]
+    assert sorted(listed) == [day for day in directory.dates if not closed or not directory.open_by_day(closed, day)]
     return listed
 
 

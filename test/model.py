@@ -15,7 +15,8 @@ CANTONS = ["GR", "TI", "VD", "ZH"]
 DAY = 1440
 USUAL = ["08:00-18:30", "08:00-12:00 13:30-18:30", "07:45-12:15 14:00-18:00"]
 UNUSUAL = USUAL + ["closed", "08:00-12:00", "07:45-12:15", "13:30-18:30", "12:00-18:30",
-                   "08:00-20:00", "09:00-12:00 13:30-18:30", "00:00-24:00", "20:00-02:00"]
+                   "08:00-20:00", "09:00-12:00 13:30-18:30", "00:00-24:00", "20:00-02:00",
+                   "06:00-09:00 17:00-22:00", "06:00-09:01", "16:59-22:00"]
 DUTY = ["18:30-08:00", "08:00-08:00", "18:00-24:00", "10:00-12:00 17:00-09:00", "18:00-18:00"]
 
 
