@@ -9,22 +9,17 @@
    That second suggestion is open on the date, but it's the one exception to "none that's open is
    nearer". Any minute between 09:00 and 17:00 counts, so nothing follows a pharmacy that's open
    until 10:00, whether from 08:00 or from the night before.
-2. **Is it a "closed day" for a pharmacy that only finishes the night before?** Taken as yes: a closed
-   day is a date on which no opening and no duty begins. A pharmacy is never its own alternative.
-   So a Sunday with only a duty from 18:30 gets no alternative, though the door is shut all day. And
-   a Sunday on which Saturday's duty lasts until 18:00 gets one, or says that none is open. The other
-   choice is to call a date closed if the door is shut from 09:00 to 17:00.
-3. **Does the editor give a travel time for every pair of towns?** Taken as no. A time holds for the
+2. **Does the editor give a travel time for every pair of towns?** Taken as no. A time holds for the
    way back too, unless that has its own. The quickest chain of journeys counts, even where a slower
    direct one is given.
-4. **Does "afternoon" include the evening, and "morning" the night?** Taken as yes. So "daily
+3. **Does "afternoon" include the evening, and "morning" the night?** Taken as yes. So "daily
    00:00–24:00 except Sunday afternoon" means shut from noon to midnight, and a reader might come at
    22:00. The legend only says where the morning ends. The other choice is to print the times for
    such long days.
-5. **Is a `holiday` row a slip if its period has no holiday?** Taken as no, so it does nothing.
+4. **Is a `holiday` row a slip if its period has no holiday?** Taken as no, so it does nothing.
    `holiday,closed,2027-12-24` leaves the pharmacy listed as open, with no warning, unless
    holidays.csv has that date. The other choice is to refuse the row.
-6. **Does the editor give each date its own row?** Taken as no. Weeks are only found in rows that
+5. **Does the editor give each date its own row?** Taken as no. Weeks are only found in rows that
    span them, so a year of single dates prints the right hours, but lists each Saturday by its date.
 
 ## Rules that must always hold
@@ -32,8 +27,10 @@
    runs past midnight.
 2. All four editions state the same facts.
 3. Nobody is sent to a pharmacy that's shut on that date.
-4. No pharmacy that's open on that date is nearer than the first one suggested.
-5. Every closed day has an alternative, or says that none can be reached.
+4. No other pharmacy that's open on that date is nearer than the first one suggested. A pharmacy is
+   never its own alternative.
+5. A date is listed among a pharmacy's closed days exactly if its door is shut from 09:00 to 17:00,
+   however the editor wrote the hours. Each has an alternative, or says that no other can be reached.
 6. A run that fails or is cut short never leaves a mix of old and new pages.
 7. A build never removes or moves the files that it's made from, or those in a folder that no build
    made.
@@ -41,6 +38,7 @@
 ## Other rules
 - Hours are by the clock on the wall, so the two nights on which the clocks change are like any other.
 - An opening belongs to the day on which it begins, and runs to its end even into a holiday.
+- A door that shuts at 09:00 or opens at 17:00 is shut from 09:00 to 17:00.
 - A row that closes a weekday also closes a holiday that falls on it, unless a row for the same
   period or a shorter one gives holiday hours.
 - A dated row whose weekdays don't occur in its period, or only as holidays, is refused as a slip.

@@ -2,7 +2,8 @@
 
 Turns an editor's CSV files into a Swiss pharmacy directory for one year, with a page for each town in
 German, French, Italian and Romansh. Each schedule is condensed to a few lines, and each closed day
-names the nearest open pharmacy, with its hours and the travel time.
+names the nearest other pharmacy that's open, with its hours and the travel time. A closed day is a
+date on which the door is shut from 09:00 to 17:00, even if it's open at night.
 
 ## Running it
 
@@ -66,12 +67,13 @@ made from:
 - A condensed schedule expands to exactly those hours, with duty and the minutes past midnight.
 - A travel time is that of the quickest real chain of journeys, even if some take 0 minutes. A town
   has no time only if no chain leads there.
-- A town lists exactly its own pharmacies, in order, each with its own schedule and closed days. Every
-  closed day gets the advice for that very date, measured from that town. In a town with no pharmacy,
-  every day does.
+- A town lists exactly its own pharmacies, in order, each with its own schedule.
+- A date is among a pharmacy's closed days exactly if its door is shut from 09:00 to 17:00, counting
+  duty and the night before. Every closed day gets the advice for that very date, measured from that
+  town. In a town with no pharmacy, every day does.
 - A suggested pharmacy is another one, it's open on that date, and its hours and travel time are its
   true ones.
-- No open pharmacy that can be reached is nearer than the first suggestion, and there is a suggestion
+- No other open pharmacy that can be reached is nearer than the first suggestion, and there is a suggestion
   whenever such a one exists.
 - If the first is shut from 09:00 to 17:00, the nearest that's open at some time between them follows
   it. If there's none, and the first only finishes the night before, the nearest that opens at all

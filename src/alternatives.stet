@@ -48,28 +48,6 @@ pub data Suggestion { pharmacy: Size, minutes: Int, hours: Hours }
 // If the nearest open pharmacy is only open at night, `other_times` is a second one to go to.
 pub data Advice { nearest: Suggestion?, other_times: Suggestion? = none }
 
-// Night duty usually ends by the first of these, and begins no sooner than the second.
-const daytime_begins = 9 * 60
-const daytime_ends = 17 * 60
-
-fn is_open_by_day(calendar: Calendar, day: Day) -> Bool {
-  calendar.night_ends(day) > daytime_begins
-    or is_by_day(calendar.regular[day])
-    or is_by_day(calendar.duty[day])
-}
-
-fn is_by_day(open: Hours) -> Bool {
-  claim result == any minute in daytime_begins..daytime_ends { covers(open, minute) }
-
-  prove every span in open {
-    if span.start < daytime_ends and span.end > daytime_begins {
-      covers(open, max(span.start, daytime_begins))
-    }
-  }
-
-  open.any(span => span.start < daytime_ends and span.end > daytime_begins)
-}
-
 type Need = any_open_minute | an_opening | daytime
 
 // What's left of the night before is open minutes, but it isn't an opening of this date.
@@ -87,7 +65,7 @@ fn meets(calendar: Calendar, day: Day, need: Need) -> Bool {
   match need {
     :any_open_minute => calendar.is_open_on(day)
     :an_opening => calendar.opens_on(day)
-    :daytime => is_open_by_day(calendar, day)
+    :daytime => calendar.is_open_by_day(day)
   }
 }
 
@@ -271,7 +249,7 @@ pub fn Nearby.advise(self, calendars: [Calendar], day: Day, closed: Size?) -> Ad
 
   nearest = @nearest(calendars, day, closed, :any_open_minute) else return Advice { nearest: none }
   calendar = calendars[nearest.pharmacy]
-  if is_open_by_day(calendar, day) { return Advice { nearest } }
+  if calendar.is_open_by_day(day) { return Advice { nearest } }
 
   by_day = @nearest(calendars, day, closed, :daytime)
   if by_day is not none or calendar.opens_on(day) { return Advice { nearest, other_times: by_day } }

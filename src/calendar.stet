@@ -34,7 +34,7 @@ pub fn Calendar.night_ends(self, day: Size) -> Minute {
   max(hours.overrun(@regular[day - 1]), hours.overrun(@duty[day - 1]))
 }
 
-// Whether an opening or a duty begins on this date. If none does, it's a closed day.
+// Whether an opening or a duty begins on this date.
 pub fn Calendar.opens_on(self, day: Day) -> Bool {
   claim result == any minute in 0..midnight { @begun_on_covers(day, minute) }
 
@@ -54,6 +54,30 @@ pub fn Calendar.is_open_on(self, day: Day) -> Bool {
   claim result == any minute in 0..midnight { @is_open_at(day, minute) }
 
   @opens_on(day) or @night_ends(day) > 0
+}
+
+// Night duty usually ends by the first of these, and begins no sooner than the second.
+const daytime_begins = 9 * 60
+const daytime_ends = 17 * 60
+
+// If it isn't, this date is a closed day.
+pub fn Calendar.is_open_by_day(self, day: Day) -> Bool {
+  require day < @regular.size
+  claim result == any minute in 9 * 60..17 * 60 { @is_open_at(day, minute) }
+
+  @night_ends(day) > daytime_begins or is_by_day(@regular[day]) or is_by_day(@duty[day])
+}
+
+fn is_by_day(open: Hours) -> Bool {
+  claim result == any minute in daytime_begins..daytime_ends { covers(open, minute) }
+
+  prove every span in open {
+    if span.start < daytime_ends and span.end > daytime_begins {
+      covers(open, max(span.start, daytime_begins))
+    }
+  }
+
+  open.any(span => span.start < daytime_ends and span.end > daytime_begins)
 }
 
 // Returns the open minutes of this date alone, from 00:00 to 24:00.

@@ -184,9 +184,9 @@ pub fn Survey.facts(self, town: Size) -> Facts {
 fn Survey.is_closed(self, pharmacy: Size?, day: Day) -> Bool {
   claim result
     == (pharmacy is not some(at)
-      or not any minute in 0..midnight { @calendars[at].begun_on_covers(day, minute) })
+      or not any minute in 9 * 60..17 * 60 { @calendars[at].is_open_at(day, minute) })
 
-  pharmacy is not some(at) or not @calendars[at].opens_on(day)
+  pharmacy is not some(at) or not @calendars[at].is_open_by_day(day)
 }
 
 // Dates that have the same advice share a referral.

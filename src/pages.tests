@@ -45,7 +45,8 @@ test "the end of a night is followed by a pharmacy that opens later" {
 
 test "a page says so if nothing open can be reached" {
   files = site("thusis,bellinzona,70\ndisentis,bellinzona,85\n", "")
-  expect page(files, "de/towns/bellinzona.html").contains("Keine erreichbare Apotheke ist offen.")
+  expect page(files, "de/towns/bellinzona.html")
+    .contains("Keine andere erreichbare Apotheke ist offen.")
 }
 
 test "the editor's text can't become markup" {

@@ -50,4 +50,4 @@ dates_heading,Daten
 nearest_heading,Nächste offene Apotheke
 travel_time,{minutes} Min. entfernt
 other_times,Zu anderen Zeiten:
-none_open,Keine erreichbare Apotheke ist offen.
+none_open,Keine andere erreichbare Apotheke ist offen.

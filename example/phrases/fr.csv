@@ -50,4 +50,4 @@ dates_heading,Dates
 nearest_heading,Pharmacie ouverte la plus proche
 travel_time,à {minutes} min
 other_times,À d’autres heures :
-none_open,Aucune pharmacie accessible n’est ouverte.
+none_open,Aucune autre pharmacie accessible n’est ouverte.

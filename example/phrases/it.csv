@@ -50,4 +50,4 @@ dates_heading,Date
 nearest_heading,Farmacia aperta più vicina
 travel_time,a {minutes} min
 other_times,In altri orari:
-none_open,Nessuna farmacia raggiungibile è aperta.
+none_open,Nessun’altra farmacia raggiungibile è aperta.

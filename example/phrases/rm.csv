@@ -50,4 +50,4 @@ dates_heading,Datas
 nearest_heading,Proxima apoteca averta
 travel_time,a {minutes} min
 other_times,Ad autras uras:
-none_open,Nagina apoteca cuntanschibla n’è averta.
+none_open,Nagina autra apoteca cuntanschibla n’è averta.
