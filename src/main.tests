@@ -274,3 +274,45 @@ test "a pharmacy that opens at 17:00 is closed that day, and isn't its own alter
       == [(sundays(), "<p>Keine andere erreichbare Apotheke ist offen.</p>")]
   })
 }
+
+const show_command = "show in a --year 2027 --language de"
+
+fn no_holiday_at(line: Int) -> CommandResult {
+  message = "the period has no holiday in this pharmacy's town"
+  CommandResult { exit_code: 1, stderr: "opening-hours: hours.csv, line {line}: {message}\n" }
+}
+
+test "a closure for a holiday that isn't one is refused" with scenarios {
+  with_rows(["a,mon-sat,08:00-18:30,,", "a,holiday,closed,2027-12-24,"], () => {
+    expect run_command(each(show_command, build_command)) == no_holiday_at(3)
+  })
+}
+
+test "hours for another canton's holiday are refused, and the old pages stay" with scenarios {
+  with_rows(["a,mon-sat,08:00-18:30,,"], () => {
+    expect run_command(build_command).exit_code == 0
+    before = read_file("site/2027/de/towns/chur.html")
+
+    add_rows("holidays.csv", ["2027-06-29,TI"])
+    add_rows("hours.csv", [
+      "a,holiday,10:00-12:00,2027-12-20,2027-12-31",
+      "a,holiday,10:00-12:00,2027-06-01,2027-06-30",
+    ])
+    expect run_command(build_command) == no_holiday_at(4)
+    expect read_file("site/2027/de/towns/chur.html") == before
+  })
+}
+
+test "a holiday row is accepted if it has a holiday, or reaches into another year" with scenarios {
+  rows = [
+    "a,mon-sat,08:00-18:30,,",
+    "a,holiday,10:00-12:00,2027-12-20,2027-12-26",
+    "a,holiday,closed,2027-12-30,2028-01-02",
+    "a,holiday,closed,2028-04-17,",
+  ]
+  with_rows(rows, () => {
+    expect run_command(show_command) == CommandResult {
+      stdout: "Montag–Samstag 08:00–18:30\nSonntag geschlossen\nFeiertage (25. Dezember): 10:00–12:00\n",
+    }
+  })
+}
