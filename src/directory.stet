@@ -5,6 +5,7 @@ import ./hours { Hours }
 import ./phrases { Language }
 import ./sheet { Row }
 import ./timetable { Days, Duty, Period, Timetable }
+import ./year { Year }
 
 // It names a page, so it has to be a safe file name and address anywhere.
 pub type Id = Text where not it.is_empty() and it.bytes.all(c => c is 'a'..='z' | '0'..='9' | '-')
@@ -38,8 +39,13 @@ pub spec fn are_consistent(pharmacies: [Pharmacy]) -> Bool {
 }
 
 // `file` returns the text of the file with that name.
-pub fn Directory.load<E>(file: fn(Str) -> Text fails E) -> Directory {
+pub fn Directory.load<E>(year: Year, file: fn(Str) -> Text fails E) -> Directory {
   claim if succeeds { are_consistent(result.pharmacies) }
+
+  // No row for this year is accepted and then ignored because its period has none of its days.
+  claim if succeeds {
+    every pharmacy in result.pharmacies { pharmacy.timetable.has_a_date_for_each_row(year) }
+  }
 
   (towns, town_ids) = read_towns(file("towns.csv"))
   holidays = read_holidays(file("holidays.csv"), towns, town_ids)

@@ -1,7 +1,7 @@
-import ./fixtures { date_of, example_file }
+import ./fixtures { date_of, example_file, this_year }
 
 fn with_row(file: Str, row: Str) -> Directory {
-  Directory.load(name => if name == file {
+  Directory.load(this_year, name => if name == file {
     "{example_file(name)}{row}\n"
   } else {
     example_file(name)
@@ -68,4 +68,43 @@ test mistake {
   "travel.csv", "chur,domat,10"                                 => "this journey is given twice"
   "travel.csv", "chur,ilanz,-5"                                 => `minutes is "-5", but has to be a whole number of minutes`
   "travel.csv", "chur,chur,5"                                   => `minutes is "5", but has to be 0 within a town`
+}
+
+// A few dates around each end of the year, so that periods and holidays often meet.
+type NearDate = Int where 0 <= it < 8
+
+fn near_date(at: NearDate) -> Text {
+  dates = "2026-12-30 2026-12-31 2027-01-01 2027-01-02 2027-12-30 2027-12-31 2028-01-01 2028-01-02"
+  copy dates.words().list()[at]
+}
+
+test "a holiday row is refused just if it lies in the year, and its town has no holiday then" {
+  first: NearDate = each(0..8)
+  last: NearDate = each(first..8)
+  holiday: NearDate = each(0..8)
+  (place, is_kept_in_ilanz) =
+    each(("CH", true), ("GR", true), ("ilanz", true), ("TI", false), ("chur", false))
+  open = each("closed", "10:00-12:00")
+
+  refusal = {
+    _ = Directory.load(this_year, name => match name {
+      "holidays.csv" => "date,place\n{near_date(holiday)},{place}\n"
+      "hours.csv" =>
+        "pharmacy,days,hours,from,to\nrein,holiday,{open},{near_date(first)},{near_date(last)}\n"
+      else => example_file(name)
+    })
+
+    ""
+  } catch e {
+    e.describe()
+  }
+
+  is_in_year = near_date(first).starts_with("2027") and near_date(last).starts_with("2027")
+  has_holiday = is_kept_in_ilanz and first <= holiday <= last
+  expect refusal
+    == if is_in_year and not has_holiday {
+      "hours.csv, line 2: the period has no holiday in this pharmacy's town"
+    } else {
+      ""
+    }
 }

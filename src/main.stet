@@ -53,7 +53,7 @@ fn warn(message: Str) {
 }
 
 fn build(folder: Path, out: Path, year: Year) {
-  survey = Survey.new(Directory.load(name => read_source(folder, name)), year)
+  survey = Survey.new(Directory.load(year, name => read_source(folder, name)), year)
   var editions = List<Edition>()
   for language in Language.all { editions.push(load_edition(folder, language, year)) }
 
@@ -78,7 +78,7 @@ fn build(folder: Path, out: Path, year: Year) {
 }
 
 fn show(folder: Path, id: Str, language: Language, year: Year) {
-  directory = Directory.load(name => read_source(folder, name))
+  directory = Directory.load(year, name => read_source(folder, name))
   pharmacy = directory.pharmacies.first_where(each => each.id == id)
     else fail Failure.mistake("pharmacies.csv has no id {id}")
   edition = load_edition(folder, language, year)

@@ -3,7 +3,7 @@ import ./phrases { Language }
 
 // The example's site, with one piece of text in its files replaced.
 fn site(before: Str = "\n", after: Str = "\n") -> Map<Text, Text> {
-  directory = Directory.load(name => example_file(name).replace(before, after))
+  directory = Directory.load(this_year, name => example_file(name).replace(before, after))
   editions =
     Language.all.map(language => Edition { phrases: phrases_of(language), year: this_year })
   var files = Map<Text, Text>()

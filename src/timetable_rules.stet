@@ -84,6 +84,15 @@ pub spec fn Timetable.is_consistent(self) -> Bool {
   }
 }
 
+// Whether each row whose period lies wholly in this year names some date, or closes its weekday.
+pub spec fn Timetable.has_a_date_for_each_row(self, year: Year) -> Bool {
+  every row in @rows {
+    if row.period is some(period) and period.first.year == year.number == period.last.year {
+      any date: Date { @is_named_by(row, date) or row.closes_weekday_of(date) }
+    }
+  }
+}
+
 // The rest is what must never happen, whatever the rules above say.
 
 // Someone who comes at night finds the door open for the whole of a duty, even in a closure.
