@@ -16,10 +16,7 @@
    00:00–24:00 except Sunday afternoon" means shut from noon to midnight, and a reader might come at
    22:00. The legend only says where the morning ends. The other choice is to print the times for
    such long days.
-4. **Is a `holiday` row a slip if its period has no holiday?** Taken as no, so it does nothing.
-   `holiday,closed,2027-12-24` leaves the pharmacy listed as open, with no warning, unless
-   holidays.csv has that date. The other choice is to refuse the row.
-5. **Does the editor give each date its own row?** Taken as no. Weeks are only found in rows that
+4. **Does the editor give each date its own row?** Taken as no. Weeks are only found in rows that
    span them, so a year of single dates prints the right hours, but lists each Saturday by its date.
 
 ## Rules that must always hold
@@ -42,6 +39,8 @@
 - A row that closes a weekday also closes a holiday that falls on it, unless a row for the same
   period or a shorter one gives holiday hours.
 - A dated row whose weekdays don't occur in its period, or only as holidays, is refused as a slip.
+- A dated row that names only `holiday` is refused if its period lies wholly in the year asked for and
+  has no holiday of that pharmacy's town. If any of it lies outside that year, it's accepted.
 - Two rows clash if they name the same weekday and their periods overlap, with neither inside the
   other, even if that weekday doesn't occur in the overlap.
 - A run stops at the first mistake in the files, and names its file and line.

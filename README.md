@@ -52,7 +52,8 @@ phrases. The files are UTF-8, with commas or semicolons. Other columns than thes
 - **Hours** are `closed`, or like `08:00-12:00 13:30-18:30`. An end that isn't after its start is on
   the next day, as in `18:30-08:00` and `08:00-08:00`.
 - **Days** are like `mon-wed fri`, `sun holiday` or `daily`, which includes holidays. A holiday doesn't
-  get its weekday's hours, and a day that no row names is closed.
+  get its weekday's hours, and a day that no row names is closed. `holiday` means the town's dates in
+  holidays.csv, so to close on any other date, write `daily`.
 - **Dates** are like `2027-07-01`, and include both ends. For a single date, leave `to` empty. Include
   the last night of the year before, if it runs into this one.
 - **A season** changes only the days that it names. One period may lie inside another, and then the
@@ -64,6 +65,8 @@ phrases. The files are UTF-8, with commas or semicolons. Other columns than thes
 made from:
 - Each date's hours are exactly what the weekly hours, seasons, holidays and duty give, by the rules
   above and in NOTES.md. So is what's left of the night before the year. Rows that clash are refused.
+- A row whose period lies wholly in the year is refused if that period has none of the days that it
+  names, such as a `holiday` row with no holiday.
 - A condensed schedule expands to exactly those hours, with duty and the minutes past midnight.
 - A travel time is that of the quickest real chain of journeys, even if some take 0 minutes. A town
   has no time only if no chain leads there.

@@ -52,7 +52,7 @@ pub fn Directory.load<E>(year: Year, file: fn(Str) -> Text fails E) -> Directory
   (listed, pharmacy_ids) = read_pharmacies(file("pharmacies.csv"), town_ids, holidays)
 
   var pharmacies = listed
-  add_hours(edit pharmacies, file("hours.csv"), pharmacy_ids)
+  add_hours(edit pharmacies, file("hours.csv"), pharmacy_ids, year)
   add_duty(edit pharmacies, file("duty.csv"), pharmacy_ids)
   Directory { towns, pharmacies, links: read_links(file("travel.csv"), town_ids) }
 }
@@ -125,7 +125,7 @@ fn read_pharmacies(text: Str, town_ids: Ids, holidays: [Set<Date>]) -> (List<Pha
   (pharmacies, ids)
 }
 
-fn add_hours(edit pharmacies: List<Pharmacy>, text: Str, ids: Ids) {
+fn add_hours(edit pharmacies: List<Pharmacy>, text: Str, ids: Ids, year: Year) {
   var lines = pharmacies.map(_ => List<Int>())
   for row in sheet.rows("hours.csv", text, ["pharmacy", "days", "hours", "from", "to"]) {
     at = ids.find(row, "pharmacy")
@@ -144,6 +144,10 @@ fn add_hours(edit pharmacies: List<Pharmacy>, text: Str, ids: Ids) {
 
     if added.is_idle(so_far.holidays) {
       fail row.mistake("these days don't occur on these dates (a holiday needs holiday or daily)")
+    }
+
+    if added.lacks_holiday(so_far.holidays, year) {
+      fail row.mistake("the period has no holiday in this pharmacy's town")
     }
 
     so_far.rows.push(added)

@@ -62,7 +62,8 @@ test mistake {
   "hours.csv", "rein,sun,closed,2027-03-02,2027-03-01"          => "the period ends before it begins"
   "hours.csv", "rein,thu,10:00-12:00,2027-05-06,"               =>
     "these days don't occur on these dates (a holiday needs holiday or daily)"
-  "hours.csv", "rein,holiday,10:00-12:00,2027-09-01,2027-09-30" => "none"
+  "hours.csv", "rein,holiday,10:00-12:00,2027-09-01,2027-09-30" => "the period has no holiday in this pharmacy's town"
+  "hours.csv", "rein,sun holiday,closed,2027-09-01,2027-09-30"  => "none"
   "duty.csv", "rein,closed,2027-03-01,"                         =>
     `hours is "closed", but has to be the hours of a duty, like 18:30-08:00`
   "travel.csv", "chur,domat,10"                                 => "this journey is given twice"

@@ -79,6 +79,15 @@ pub fn Row.is_idle(self, holidays: Set<Date>) -> Bool {
   true
 }
 
+// Whether a row names only holidays, and its period has none. That's only known if it lies wholly
+// in this year, since another year's holidays may not have been entered.
+pub fn Row.lacks_holiday(self, holidays: Set<Date>, year: Year) -> Bool {
+  period = @period else return false
+  @days.weekdays.is_empty()
+    and period.first.year == year.number == period.last.year
+    and not holidays.any(date => period.has(date))
+}
+
 fn Row.length(self) -> Int {
   @period.map(period => time.days_between(period.first, period.last)) else Int.max_value()
 }

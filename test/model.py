@@ -52,7 +52,7 @@ class Directory:
         places = ["CH"] * 5 + CANTONS * 3 + rng.sample(ids, town_count // 3)
         self.holidays = {(rng.choice(self.dates), place) for place in places}
         self.holidays |= {(date(year, 1, 1), "CH"), (date(year - 1, 12, 31), "TI")}
-        self.rows = {p: self.make_rows(rng) for p in self.pharmacies}
+        self.rows = {p: [row for row in self.make_rows(rng) if not self.lacks_holiday(p, row)] for p in self.pharmacies}
         self.duties = {p: self.make_duties(rng) for p in self.pharmacies}
         # The last town is left with no roads. Some journeys take no time, also from a town to itself.
         self.journeys = {(ids[a], ids[b]): rng.randint(0, 12)
@@ -87,6 +87,12 @@ class Directory:
         return [(days, hours, day - timedelta(rng.randint(0, 1)), day + timedelta(rng.randint(0, 1)))
                 for days, hours in [(WEEKDAYS[day.weekday()], "closed"), ("holiday", "10:00-12:00")]]
 
+    def lacks_holiday(self, pharmacy, row):
+        """The program has to refuse such a row, which src/directory.tests checks."""
+        days, _, first, last = row
+        return (days == "holiday" and first and first.year == self.year == last.year
+                and not any(self.is_holiday(pharmacy, day) for day in dates_from(first, last)))
+
     def make_duties(self, rng):
         starts = [rng.choice(self.dates) for _ in range(rng.randint(0, 6))]
         starts += [day - timedelta(3) for day in (self.dates[0], self.dates[-1]) if rng.random() < 0.2]
@@ -114,9 +120,12 @@ class Directory:
                     self.known[pharmacy, day] |= minutes_of(hours)
         return self.known[pharmacy, day]
 
-    def regular_on(self, pharmacy, day):
+    def is_holiday(self, pharmacy, day):
         town = self.pharmacies[pharmacy]
-        is_holiday = any((day, place) in self.holidays for place in ("CH", self.towns[town], town))
+        return any((day, place) in self.holidays for place in ("CH", self.towns[town], town))
+
+    def regular_on(self, pharmacy, day):
+        is_holiday = self.is_holiday(pharmacy, day)
         weekday = WEEKDAYS[day.weekday()]
         rows = [row for row in self.rows[pharmacy] if not row[2] or row[2] <= day <= row[3]]
         named = [row for row in rows if row[0] in ("daily", "holiday" if is_holiday else weekday)]
