@@ -316,3 +316,37 @@ test "a holiday row is accepted if it has a holiday, or reaches into another yea
     }
   })
 }
+
+// What `show` prints in German for these rows of hours.csv.
+fn expect_shown(rows: [Str], lines: [Str]) {
+  with_rows(rows, () => {
+    expect run_command(show_command) == CommandResult { stdout: "{lines.join("\n")}\n" }
+  })
+}
+
+test "an afternoon doesn't hide an evening" with scenarios {
+  expect_shown(
+    ["a,mon-sat holiday,00:00-24:00,,", "a,sun,00:00-12:00,,"],
+    ["täglich 00:00–24:00 (Sonntag bis 12:00)"],
+  )
+}
+
+test "a morning may begin at 06:00, but an afternoon can't end at 19:01" with scenarios {
+  expect_shown(
+    ["a,mon,12:00-19:01,,", "a,tue wed fri,06:00-19:01,,", "a,thu,06:00-12:00,,"],
+    [
+      "Montag–Freitag 06:00–19:01 (Donnerstag bis 12:00) ausser Montag vormittags",
+      "Samstag, Sonntag geschlossen",
+    ],
+  )
+}
+
+test "an afternoon may end at 19:00, but a morning can't begin at 05:59" with scenarios {
+  expect_shown(
+    ["a,tue,12:00-19:00,,", "a,mon wed fri,05:59-19:00,,", "a,thu,05:59-12:00,,"],
+    [
+      "Montag–Freitag 05:59–19:00 (Dienstag ab 12:00) ausser Donnerstag nachmittags",
+      "Samstag, Sonntag geschlossen",
+    ],
+  )
+}

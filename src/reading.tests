@@ -43,6 +43,13 @@ test "duty that's printed for Saturday night opens Sunday morning" {
   expect calendar.hours_on(day_of("02-28")) == hours_of("00:00-08:00")
 }
 
+test "an afternoon or a morning is still read after hours that it's no longer printed for" {
+  stated = read_german("täglich 00:00–24:00 ausser Sonntag nachmittags ausser Montag vormittags")
+  calendar = stated.expand(this_year)
+  expect calendar.hours_on(day_of("01-03")) == hours_of("00:00-12:00")
+  expect calendar.hours_on(day_of("01-04")) == hours_of("12:00-24:00")
+}
+
 test "a line that makes no sense is refused" {
   line = each(
     "Montag 18:00–08:00",

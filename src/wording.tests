@@ -52,3 +52,21 @@ test "several exceptions, in Italian" {
 test "a pharmacy that never closes, in Romansh" {
   expect printed(Timetable { rows: [row("daily", "00:00-24:00")] }, :rm) == "mintga di 00:00–24:00"
 }
+
+test "a season's long days are cut short by the clock, in each language" {
+  timetable = Timetable {
+    rows: [
+      row("daily", "08:00-18:00"),
+      row("mon", "12:00-24:00", "2027-07-01..2027-08-31"),
+      row("tue-sat", "00:00-24:00", "2027-07-01..2027-08-31"),
+      row("sun", "00:00-12:00", "2027-07-01..2027-08-31"),
+    ],
+  }
+
+  expect Language.all.map(language => copy printed(timetable, language).lines()[1]) == [
+    "1. Juli bis 31. August: täglich 00:00–24:00 (Montag ab 12:00) (Sonntag bis 12:00)",
+    "du 1er juillet au 31 août : tous les jours 00h00–24h00 (lundi dès 12h00) (dimanche jusqu’à 12h00)",
+    "1° luglio – 31 agosto: tutti i giorni 00.00–24.00 (lunedì dalle 12.00) (domenica fino alle 12.00)",
+    "1. da fanadur fin 31 d’avust: mintga di 00:00–24:00 (glindesdi a partir da las 12:00) (dumengia fin las 12:00)",
+  ]
+}
