@@ -141,6 +141,11 @@ pub fn Survey.facts(self, town: Size) -> Facts {
     }
   }
 
+  // No "afternoon" in them takes away an evening, and no "morning" a night.
+  claim if result is :listings(listings) {
+    every listing in listings { listing.schedule.weekly.hides_no_night() }
+  }
+
   // A date is listed as closed exactly if those minutes leave the door shut from 09:00 to 17:00.
   claim if result is :listings(listings) {
     every listing in listings {

@@ -20,6 +20,8 @@ pub table Sample | text: Str {
   afternoon      | "13:30-18:30"
   lunch_break    | "08:00-12:00 13:30-18:30"
   around_clock   | "00:00-24:00"
+  until_noon     | "00:00-12:00"
+  from_noon      | "12:00-24:00"
   night          | "18:30-08:00"
   day_and_night  | "08:00-08:00"
 }

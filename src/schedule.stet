@@ -12,6 +12,12 @@ pub data Season { days: List<Day>, clauses: List<Clause> }
 
 pub data Weekly { usual: List<Clause> = [], seasons: List<Season> = [] }
 
+pub spec fn Weekly.hides_no_night(self) -> Bool {
+  (every clause in @usual { clause.hides_no_night() }) and every season in @seasons {
+    every clause in season.clauses { clause.hides_no_night() }
+  }
+}
+
 // Hours for a list of dates, whatever their weekdays are.
 pub data Dated { days: List<Day>, hours: Hours }
 
@@ -57,6 +63,7 @@ pub fn Schedule.expand(self, year: Year) -> Calendar {
 pub fn condense(timetable: Timetable, year: Year) -> Schedule {
   claim result.expand(year) == timetable.calendar(year)
   claim if timetable.is_consistent() { timetable.is_stated_by(result.expand(year), year) }
+  claim result.weekly.hides_no_night()
 
   calendar = timetable.calendar(year)
   holidays = year.days().filter(day => timetable.holidays.has(year.date(day)))

@@ -1,7 +1,7 @@
 // Finds the shortest way to state a week, such as "Monday to Friday 08:00-18:30, except Thursday
 // afternoon". Nothing here knows a language, so every edition gets the same clauses.
 
-import ./hours { Hours, Minute, Span, midnight, noon }
+import ./hours { Hours, Minute, Span, covers, midnight, noon }
 import ./year { Weekday }
 
 // The hours of each weekday, from Monday.
@@ -13,6 +13,19 @@ pub data Exception { days: List<Weekday>, change: Change }
 
 // These days have these hours, apart from the exceptions.
 pub data Clause { days: List<Weekday>, hours: Hours, exceptions: List<Exception> = [] }
+
+// Whether each minute that an "afternoon" could take away is before 19:00, and each that a
+// "morning" could is from 06:00 on. A reader would expect the door to be open at any other.
+pub spec fn Clause.hides_no_night(self) -> Bool {
+  every exception in @exceptions {
+    every minute: Int {
+      if covers(@hours, minute) {
+        (exception.change != :no_afternoon or minute < 19 * 60)
+          and (exception.change != :no_morning or minute >= 6 * 60)
+      }
+    }
+  }
+}
 
 // A break that begins after this isn't a midday break.
 const latest_lunch = 13 * 60
@@ -124,6 +137,7 @@ data Split { cost: Int, first: DayBits }
 // Returns the shortest clauses that state at least the `needed` days, in the order of their days.
 // It tries every way to split the days among clauses.
 pub fn condense(week: Week, needed: [Weekday]) -> List<Clause> {
+  claim every clause in result { clause.hides_no_night() }
   tested claim every day in needed { hours_on(result, day) is not none }
   tested claim every day in Weekday.all {
     if hours_on(result, day) is some(stated) { stated == week[Int(day)] }

@@ -74,3 +74,28 @@ test "any week is stated exactly, and no other split is shorter" (samples: [Samp
 
   expect clauses.sum(clause => clause.length()) == slow_shortest(week, [:mon], [], Weekday.all[1..])
 }
+
+test "half a day is named just if it keeps within 06:00 to 19:00, or else stated by the clock" {
+  (opens, is_early) = each(("00:00", true), ("05:59", true), ("06:00", false), ("08:00", false))
+  (closes, is_late) = each(("18:30", false), ("19:00", false), ("19:01", true), ("24:00", true))
+  resumes = each("12:00", "13:30")
+  (morning, afternoon) = ("{opens}-12:00", "{resumes}-{closes}")
+  (half, named, by_clock, is_too_long) = each(
+    (morning, Change.no_afternoon, Change.closes_at(noon), is_late),
+    (afternoon, Change.no_morning, Change.opens_at(noon), is_early),
+  )
+
+  usual = hours_of("{morning} {afternoon}")
+  week = Weekday.all.map(day => if day == :thu { hours_of(half) } else { usual })
+  clauses = condense(week, Weekday.all)
+  if is_too_long and resumes == "13:30" {
+    // A time can't take away a whole opening, so the day needs a clause of its own.
+    expect clauses == [
+      Clause { days: Weekday.all.filter(day => day != :thu), hours: usual },
+      Clause { days: [:thu], hours: hours_of(half) },
+    ]
+  } else {
+    exception = Exception { days: [:thu], change: if is_too_long { by_clock } else { named } }
+    expect clauses == [Clause { days: copy Weekday.all, hours: usual, exceptions: [exception] }]
+  }
+}

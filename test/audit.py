@@ -104,9 +104,11 @@ class Language:
             elif change := self.match("closes_at", item):
                 minutes = (usual | bits(spans[-1][1], DAY)) & bits(0, self.time(change["time"]))
             elif change := self.match("no_morning", item):
+                assert not usual & bits(0, 6 * 60), text
                 minutes = usual & ~bits(0, midday)
             else:
                 change = self.match("no_afternoon", item)
+                assert not usual >> 19 * 60, text
                 minutes = usual & bits(0, midday)
             week.update(dict.fromkeys(self.weekdays(change["days"]), minutes))
         return week

@@ -13,7 +13,7 @@ EXAMPLE = Path(__file__).resolve().parent.parent / "example"
 WEEKDAYS = "mon tue wed thu fri sat sun".split()
 CANTONS = ["GR", "TI", "VD", "ZH"]
 DAY = 1440
-USUAL = ["08:00-18:30", "08:00-12:00 13:30-18:30", "07:45-12:15 14:00-18:00"]
+USUAL = ["08:00-18:30", "08:00-12:00 13:30-18:30", "07:45-12:15 14:00-18:00", "05:00-18:30", "08:00-12:00 13:30-21:00"]
 UNUSUAL = USUAL + ["closed", "08:00-12:00", "07:45-12:15", "13:30-18:30", "12:00-18:30",
                    "08:00-20:00", "09:00-12:00 13:30-18:30", "00:00-24:00", "20:00-02:00",
                    "06:00-09:00 17:00-22:00", "06:00-09:01", "16:59-22:00"]
