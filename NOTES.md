@@ -12,11 +12,7 @@
 2. **Does the editor give a travel time for every pair of towns?** Taken as no. A time holds for the
    way back too, unless that has its own. The quickest chain of journeys counts, even where a slower
    direct one is given.
-3. **Does "afternoon" include the evening, and "morning" the night?** Taken as yes. So "daily
-   00:00–24:00 except Sunday afternoon" means shut from noon to midnight, and a reader might come at
-   22:00. The legend only says where the morning ends. The other choice is to print the times for
-   such long days.
-4. **Does the editor give each date its own row?** Taken as no. Weeks are only found in rows that
+3. **Does the editor give each date its own row?** Taken as no. Weeks are only found in rows that
    span them, so a year of single dates prints the right hours, but lists each Saturday by its date.
 
 ## Rules that must always hold
@@ -31,6 +27,7 @@
 6. A run that fails or is cut short never leaves a mix of old and new pages.
 7. A build never removes or moves the files that it's made from, or those in a folder that no build
    made.
+8. No printed "afternoon" takes away a minute after 19:00, and no "morning" one before 06:00.
 
 ## Other rules
 - Hours are by the clock on the wall, so the two nights on which the clocks change are like any other.
@@ -38,6 +35,10 @@
 - A door that shuts at 09:00 or opens at 17:00 is shut from 09:00 to 17:00.
 - A row that closes a weekday also closes a holiday that falls on it, unless a row for the same
   period or a shorter one gives holiday hours.
+- "Except … afternoon" is only printed after hours that end by 19:00, and "except … morning" only
+  after hours that begin at 06:00 or later, in seasons too. Otherwise the week takes the shortest of
+  the other forms, such as "(Sunday until 12:00)". `expand` still reads both after longer hours, as
+  taking away everything after or before midday.
 - A dated row whose weekdays don't occur in its period, or only as holidays, is refused as a slip.
 - A dated row that names only `holiday` is refused if its period lies wholly in the year asked for and
   has no holiday of that pharmacy's town. If any of it lies outside that year, it's accepted.

@@ -68,6 +68,8 @@ made from:
 - A row whose period lies wholly in the year is refused if that period has none of the days that it
   names, such as a `holiday` row with no holiday.
 - A condensed schedule expands to exactly those hours, with duty and the minutes past midnight.
+- "Except … afternoon" only follows hours that end by 19:00, and "except … morning" only hours that
+  begin at 06:00 or later, in the usual week and in seasons.
 - A travel time is that of the quickest real chain of journeys, even if some take 0 minutes. A town
   has no time only if no chain leads there.
 - A town lists exactly its own pharmacies, in order, each with its own schedule.

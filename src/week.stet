@@ -92,17 +92,39 @@ pub fn Clause.length(self) -> Int {
 // has fewer than seven of those, so they only break ties.
 fn Clause.cost(self) -> Int { 7 * @length() + @exceptions.size }
 
+// A reader takes a morning to begin no sooner than the first, and an afternoon to end by the
+// second.
+const morning_begins = 6 * 60
+const afternoon_ends = 19 * 60
+
+// This only limits what's printed. `applied_to` allows more, so that older lines can still be read.
+fn Change.would_mislead(self, usual: Hours) -> Bool {
+  match self {
+    :no_morning => usual.any(span => span.start < morning_begins)
+    :no_afternoon => usual.any(span => span.end > afternoon_ends)
+    :opens_at(_) | :closes_at(_) => false
+  }
+}
+
 fn change_between(usual: Hours, other: Hours) -> Change? {
+  claim if result is some(change) { not change.would_mislead(usual) }
+
   first = try other.first()
   last = try other.last()
   changes: List<Change> = [:no_afternoon, :no_morning, :opens_at(first.start), :closes_at(last.end)]
-  changes.first_where(change => change.applied_to(usual) == other)
+  changes.first_where(
+    change => change.applied_to(usual) == other and not change.would_mislead(usual)
+  )
 }
 
 // States these days as exceptions to `usual`, or returns none if one of them is too different.
 fn clause_around(usual: Hours, week: Week, days: [Weekday]) -> Clause? {
+  claim if result is some(clause) { clause.hides_no_night() }
+
   var exceptions = List<Exception>()
   for day in days {
+    invariant every exception in exceptions { not exception.change.would_mislead(usual) }
+
     if week[Int(day)] == usual { continue }
     change = try change_between(usual, week[Int(day)])
     if exceptions.find_where(each => each.change == change) is some(at) {
@@ -126,6 +148,8 @@ fn days_in(bits: DayBits) -> List<Weekday> {
 
 // Returns the shortest single clause for exactly these days.
 fn best_clause(week: Week, days: [Weekday]) -> Clause? {
+  claim if result is some(clause) { clause.hides_no_night() }
+
   var choices = List<Hours>()
   for day in days { choices.push_unique(week[Int(day)]) }
   choices.filter_map(usual => clause_around(usual, week, days)).min_by(clause => clause.cost())
@@ -156,6 +180,8 @@ pub fn condense(week: Week, needed: [Weekday]) -> List<Clause> {
 
   var chosen = List<Clause>()
   while rest != 0 {
+    invariant every clause in chosen { clause.hides_no_night() }
+
     chosen.push(clauses[best[rest].first] else panic("a split only uses clauses that exist"))
     rest -= best[rest].first
   }
