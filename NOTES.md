@@ -1,19 +1,7 @@
 # Notes
 
 ## Open questions about the spec
-1. **Is a pharmacy "open on that date" if it's only open at night, as from 00:00 to 08:00?** Taken as
-   yes, since one open minute makes the sentence true. But that's no help to someone who needs it at
-   noon. So a suggestion always shows its hours on that date, and one that's shut from 09:00 to 17:00
-   is followed, under "at other times", by the nearest that isn't. If there's none, one that only
-   finishes the night before is followed by the nearest that opens at all. Otherwise nothing follows.
-   That second suggestion is open on the date, but it's the one exception to "none that's open is
-   nearer". Any minute between 09:00 and 17:00 counts, so nothing follows a pharmacy that's open
-   until 10:00, whether from 08:00 or from the night before.
-2. **Does the editor give a travel time for every pair of towns?** Taken as no. A time holds for the
-   way back too, unless that has its own. The quickest chain of journeys counts, even where a slower
-   direct one is given.
-3. **Does the editor give each date its own row?** Taken as no. Weeks are only found in rows that
-   span them, so a year of single dates prints the right hours, but lists each Saturday by its date.
+None.
 
 ## Rules that must always hold
 1. A printed schedule gives back exactly the minutes that the editor supplied, including duty that
@@ -32,6 +20,11 @@
 ## Other rules
 - Hours are by the clock on the wall, so the two nights on which the clocks change are like any other.
 - An opening belongs to the day on which it begins, and runs to its end even into a holiday.
+- Any open minute makes a pharmacy open on that date, and any from 09:00 to 17:00 makes it open by
+  day. A suggestion always shows its hours on that date.
+- A suggestion that isn't open by day is followed, under "at other times", by the nearest that is. If
+  there's none, one that only finishes the night before is followed by the nearest that opens at all.
+  Otherwise nothing follows. This is the one exception to "none that's open is nearer".
 - A door that shuts at 09:00 or opens at 17:00 is shut from 09:00 to 17:00.
 - A row that closes a weekday also closes a holiday that falls on it, unless a row for the same
   period or a shorter one gives holiday hours.
@@ -44,9 +37,13 @@
   has no holiday of that pharmacy's town. If any of it lies outside that year, it's accepted.
 - Two rows clash if they name the same weekday and their periods overlap, with neither inside the
   other, even if that weekday doesn't occur in the overlap.
+- Weeks needn't be found in rows of single dates. A year of those prints the right hours, but may list
+  each Saturday by its date.
 - A run stops at the first mistake in the files, and names its file and line.
 - Pharmacies in the same town are 0 minutes apart. Of those that are equally near, the one that's open
   longest on that date is suggested, and then the first in pharmacies.csv.
+- Journeys chain, and the quickest chain counts, even where a slower direct one is given. A time holds
+  for the way back too, unless that has its own.
 - A pharmacy that no chain of journeys leads to is never suggested.
 - On a disk that can't swap two folders in one step, a build leaves no pages for a moment. If it
   fails just then, it puts the old ones back. If it's killed or can't do that, the next build does so

@@ -105,4 +105,4 @@ text in each language. If one comes back different, the build stops and the old 
   simulated disks, including ones that can't swap two folders. There, a build that's killed at the
   wrong moment leaves no pages until the next one puts the old ones back.
 
-Nothing can check that a translation is right. NOTES.md has the open questions about the spec.
+Nothing can check that a translation is right. NOTES.md has the finer rules.
