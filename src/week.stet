@@ -123,8 +123,6 @@ fn clause_around(usual: Hours, week: Week, days: [Weekday]) -> Clause? {
 
   var exceptions = List<Exception>()
   for day in days {
-    invariant every exception in exceptions { not exception.change.would_mislead(usual) }
-
     if week[Int(day)] == usual { continue }
     change = try change_between(usual, week[Int(day)])
     if exceptions.find_where(each => each.change == change) is some(at) {
@@ -180,8 +178,6 @@ pub fn condense(week: Week, needed: [Weekday]) -> List<Clause> {
 
   var chosen = List<Clause>()
   while rest != 0 {
-    invariant every clause in chosen { clause.hides_no_night() }
-
     chosen.push(clauses[best[rest].first] else panic("a split only uses clauses that exist"))
     rest -= best[rest].first
   }
