@@ -78,8 +78,8 @@ made from:
   town. In a town with no pharmacy, every day does.
 - A suggested pharmacy is another one, it's open on that date, and its hours and travel time are its
   true ones.
-- No other open pharmacy that can be reached is nearer than the first suggestion, and there is a suggestion
-  whenever such a one exists.
+- No other open pharmacy that can be reached is nearer than the first suggestion, and there is a
+  suggestion whenever such a one exists.
 - If the first is shut from 09:00 to 17:00, the nearest that's open at some time between them follows
   it. If there's none, and the first only finishes the night before, the nearest that opens at all
   follows. In no other case is there a second suggestion.
@@ -95,7 +95,8 @@ text in each language. If one comes back different, the build stops and the old 
 
 **Only tested:**
 - Reading the files. That includes what a cell of days or hours means, which pharmacy a row belongs
-  to, which holidays a town has, and that a time holds for the way back.
+  to, which holidays a town has, that a time holds for the way back, and that a `holiday` row is
+  accepted if it has a holiday or reaches into another year.
 - That a phrase such as "except Thursday afternoon" means to a reader what it means to the proof, and
   that each page prints all of its facts in the right places, the same in all four editions. The
   scripts in test/, which need Python 3, compare the built pages with an independent model.
