@@ -8,14 +8,17 @@ None.
    runs past midnight.
 2. All four editions state the same facts.
 3. Nobody is sent to a pharmacy that's shut on that date.
-4. No other pharmacy that's open on that date is nearer than the first one suggested. A pharmacy is
-   never its own alternative.
+4. For a closed day, no other pharmacy that's open on that date is nearer than the first one
+   suggested. A pharmacy is never its own alternative.
 5. A date is listed among a pharmacy's closed days exactly if its door is shut from 09:00 to 17:00,
    however the editor wrote the hours. Each has an alternative, or says that no other can be reached.
 6. A run that fails or is cut short never leaves a mix of old and new pages.
 7. A build never removes or moves the files that it's made from, or those in a folder that no build
    made.
 8. No printed "afternoon" takes away a minute after 19:00, and no "morning" one before 06:00.
+9. In a town's guide, every minute of every date is in exactly one stretch. Its pharmacy is open in
+   that minute, and none that's open then is nearer. It names none only if no open one can be reached.
+10. The four guide pages and the `guide` command state the same facts.
 
 ## Other rules
 - Hours are by the clock on the wall, so the two nights on which the clocks change are like any other.
@@ -41,7 +44,15 @@ None.
   each Saturday by its date.
 - A run stops at the first mistake in the files, and names its file and line.
 - Pharmacies in the same town are 0 minutes apart. Of those that are equally near, the one that's open
-  longest on that date is suggested, and then the first in pharmacies.csv.
+  longest on that date is suggested for a closed day, and then the first in pharmacies.csv.
+- In a guide, a tie goes to the one that stays open longest from that minute without a break, past
+  midnight too, and then to the first in pharmacies.csv. Of the next year, only what's left of the last
+  night counts. So a guide may move on from a pharmacy that's still open.
+- A guide marks a minute as duty if that door would be shut without its duties, also in what's left of
+  the night before the year.
+- A stretch is a longest run of minutes with the same pharmacy and the same mark, or with none.
+- Where no open pharmacy can be reached, the page of a town with no pharmacy says `all_shut`, and a
+  pharmacy's closed day says `none_open`.
 - Journeys chain, and the quickest chain counts, even where a slower direct one is given. A time holds
   for the way back too, unless that has its own.
 - A pharmacy that no chain of journeys leads to is never suggested.
