@@ -138,7 +138,7 @@ fn Printer.town_page(self, town: Size, facts: Facts) -> Html {
       body.push("<footer>{@say(:legend)}</footer>")
     }
     :no_pharmacy(referrals) =>
-      body.push("<p>{@say(:no_pharmacy)}</p>\n{@referrals(referrals, town)}")
+      body.push("<p>{@say(:no_pharmacy)}</p>\n{@referrals(referrals, town, :all_shut)}")
   }
 
   title = @edition.phrases.say(:town_title, [@town_name(town), "{@edition.year.number}"])
@@ -165,7 +165,7 @@ fn Printer.listing(self, listing: Listing, town: Size) -> Html {
   closed_days: Html = if listing.closed_days.is_empty() {
     ""
   } else {
-    referrals = @referrals(listing.closed_days, town)
+    referrals = @referrals(listing.closed_days, town, :none_open)
     "<details open>\n<summary>{@say(:closed_days)}</summary>\n{referrals}\n</details>\n"
   }
 
@@ -180,12 +180,12 @@ fn Printer.listing(self, listing: Listing, town: Size) -> Html {
     """
 }
 
-fn Printer.referrals(self, referrals: [Referral], town: Size) -> Html {
+// `nowhere` is what to say for dates that have no suggestion.
+fn Printer.referrals(self, referrals: [Referral], town: Size, nowhere: Phrase) -> Html {
   var rows = List<Html>()
   for referral in referrals {
-    rows.push(
-      "<tr><td>{@edition.dates(referral.days)}</td><td>{@advice(referral.advice, town)}</td></tr>\n"
-    )
+    advice = @advice(referral.advice, town, nowhere)
+    rows.push("<tr><td>{@edition.dates(referral.days)}</td><td>{advice}</td></tr>\n")
   }
 
   """
@@ -195,8 +195,8 @@ fn Printer.referrals(self, referrals: [Referral], town: Size) -> Html {
     """
 }
 
-fn Printer.advice(self, advice: Advice, town: Size) -> Html {
-  nearest = advice.nearest else return "<p>{@say(:none_open)}</p>"
+fn Printer.advice(self, advice: Advice, town: Size, nowhere: Phrase) -> Html {
+  nearest = advice.nearest else return "<p>{@say(nowhere)}</p>"
   first: Html = "<p>{@suggestion(nearest, town)}</p>"
   second = advice.other_times else return first
   "{first}<p>{@say(:other_times)} {@suggestion(second, town)}</p>"

@@ -49,6 +49,12 @@ test "a page says so if nothing open can be reached" {
     .contains("Keine andere erreichbare Apotheke ist offen.")
 }
 
+test "a town with no pharmacy doesn't speak of another one" {
+  domat = page(site("chur,domat,9\ndomat,ilanz,26\n", ""), "de/towns/domat.html")
+  expect domat.contains("<p>Keine erreichbare Apotheke ist offen.</p>")
+  expect not domat.contains("Keine andere")
+}
+
 test "the editor's text can't become markup" {
   chur = page(site("Calanda-Apotheke", "<b>Calanda"), "de/towns/chur.html")
   expect chur.contains("&lt;b&gt;Calanda") and not chur.contains("<b>")

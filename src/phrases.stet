@@ -63,6 +63,10 @@ pub table Phrase  | kind: Kind | holes: Str {
   travel_time     | :other     | "minutes"
   other_times     | :other     | ""
   none_open       | :other     | ""
+  guide_title     | :other     | "town year"
+  guide_note      | :other     | ""
+  on_duty         | :other     | ""
+  all_shut        | :other     | ""
 }
 
 pub const weekday_names: [Phrase; 7] = [:mon, :tue, :wed, :thu, :fri, :sat, :sun]

@@ -26,6 +26,13 @@ test mistake {
   "sun,", "so,"        => `phrases/de.csv, line 8: phrase is "so", but has to be a phrase's name`
 }
 
+test "the guide's phrases are required like any other" {
+  name = each("guide_title", "guide_note", "on_duty", "all_shut")
+  line = example_file("phrases/de.csv").lines().first_where(each => each.starts_with(name))
+    else panic("the example has it")
+  expect mistake("{line}\n", "") == "phrases/de.csv: {name} is missing"
+}
+
 test "a placeholder can't be dropped, repeated, misspelled or left open" {
   wrong =
     each(`{hour}`, `{hour}:{minute}{minute}`, `{hour}:{min}`, `{hour}:{minute`, `{hour}}{minute}`)

@@ -154,7 +154,7 @@ def check_closed_days(directory, language, text, town, closed, routes):
             paragraphs = re.findall(r"<p>(.*?)</p>", cell)
             listed[day] = []
             if not any(directory.open_on(p, day) for _, p in others):
-                assert paragraphs == [language.phrases["none_open"]]
+                assert paragraphs == [language.phrases["none_open" if closed else "all_shut"]]
                 continue
             # Each need gets a suggestion unless the last one meets it or is open by day, or none meets it.
             for meets in (directory.open_on, directory.open_by_day, directory.begun_on):

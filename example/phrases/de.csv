@@ -51,3 +51,7 @@ nearest_heading,Nächste offene Apotheke
 travel_time,{minutes} Min. entfernt
 other_times,Zu anderen Zeiten:
 none_open,Keine andere erreichbare Apotheke ist offen.
+guide_title,{town}: Wohin zu welcher Zeit ({year})
+guide_note,Es zählt die Zeit Ihrer Ankunft. Rufen Sie beim Notfalldienst zuerst an.
+on_duty,Notfalldienst
+all_shut,Keine erreichbare Apotheke ist offen.

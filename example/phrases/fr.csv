@@ -51,3 +51,7 @@ nearest_heading,Pharmacie ouverte la plus proche
 travel_time,à {minutes} min
 other_times,À d’autres heures :
 none_open,Aucune autre pharmacie accessible n’est ouverte.
+guide_title,"{town} : où aller, heure par heure ({year})"
+guide_note,"L’heure qui compte est celle de votre arrivée. Pour le service de garde, téléphonez d’abord."
+on_duty,service de garde
+all_shut,Aucune pharmacie accessible n’est ouverte.

@@ -51,3 +51,7 @@ nearest_heading,Farmacia aperta più vicina
 travel_time,a {minutes} min
 other_times,In altri orari:
 none_open,Nessun’altra farmacia raggiungibile è aperta.
+guide_title,"{town}: dove andare, ora per ora ({year})"
+guide_note,"Conta l’ora del vostro arrivo. Per il servizio di turno, telefonate prima."
+on_duty,servizio di turno
+all_shut,Nessuna farmacia raggiungibile è aperta.

@@ -51,3 +51,7 @@ nearest_heading,Proxima apoteca averta
 travel_time,a {minutes} min
 other_times,Ad autras uras:
 none_open,Nagina autra apoteca cuntanschibla n’è averta.
+guide_title,"{town}: nua ir, ura per ura ({year})"
+guide_note,"Decisiva è l’ura da Vossa arrivada. Per il servetsch da pichet, telefonai l’emprim."
+on_duty,servetsch da pichet
+all_shut,Nagina apoteca cuntanschibla n’è averta.
