@@ -82,6 +82,16 @@ pub fn overrun(spans: [Span]) -> Minute {
   until
 }
 
+// Returns whether a date's merged hours cover this minute, and until when that stays so.
+pub fn state_at(spans: [Span], minute: Minute) -> (Bool, Int) {
+  for span in spans {
+    if minute < span.start { return (false, span.start) }
+    if minute < span.end { return (true, span.end) }
+  }
+
+  (false, midnight)
+}
+
 // Reads hours as the editor writes them: "closed", or spans such as "08:00-12:00 13:30-18:30". A
 // span that doesn't end after it starts ends on the next day.
 pub fn parse(text: Str) -> Hours? {

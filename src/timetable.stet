@@ -104,6 +104,8 @@ pub data Duty { period: Period, hours: Hours }
 
 pub data Timetable { rows: List<Row> = [], duties: List<Duty> = [], holidays: Set<Date> = Set() }
 
+pub fn Timetable.without_duty(self) -> Timetable { Timetable { ..self, duties: [] } }
+
 spec fn prevails(best: Row, rows: [Row], applies: fn(Row) -> Bool) -> Bool {
   every other in rows {
     if applies(other) and other != best { best.overrides(other) }
