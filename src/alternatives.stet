@@ -9,7 +9,8 @@ pub data Route { pharmacy: Size, minutes: Int }
 // The pharmacies as seen from one town.
 pub type Nearby {
   pub readonly times: List<Int?>,  // For each pharmacy, or none if it can't be reached.
-  routes: List<Route>,  // The same, with the nearest first, and otherwise in their order.
+  // The same, with the nearest first, and otherwise in their order.
+  pub readonly routes: List<Route>,
 }
   claim every route in @routes {
     route.pharmacy < @times.size and @times[route.pharmacy] == route.minutes
