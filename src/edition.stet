@@ -1,6 +1,8 @@
 // The directory's wording in one language. The phrases are the editor's, and could run together so
 // that a text means something else. So each text is read back here before it's given out.
 
+import ./directory { Directory }
+import ./guide { Destination }
 import ./hours { Hours }
 import ./phrases { Phrases }
 import ./reading
@@ -46,4 +48,16 @@ pub fn Edition.hours(self, open: Hours) -> Text {
   text = @writer().hours(open)
   if reading.hours(text, @phrases, @year) != open { fail @misread(text) }
   text
+}
+
+// What follows the pharmacy's name in this town's guide, on a page and from the command alike.
+pub fn Edition.details(self, destination: Destination, town: Size, directory: Directory) -> Text {
+  pharmacy = directory.pharmacies[destination.pharmacy]
+  var place = copy directory.towns[pharmacy.town].name(@phrases.language)
+  if pharmacy.town != town {
+    place.add(" ({@phrases.say(:travel_time, ["{destination.minutes}"])})")
+  }
+
+  mark = if destination.is_duty { @phrases.say(:on_duty) } else { "" }
+  [pharmacy.address, place, pharmacy.phone, mark].filter(text => not text.is_empty()).join(" · ")
 }

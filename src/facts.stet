@@ -3,6 +3,8 @@
 import ./alternatives { Advice, Nearby, Suggestion }
 import ./calendar { Calendar }
 import ./directory { Directory, are_consistent }
+import ./door { Door }
+import ./guide { Stretch }
 import ./hours { midnight }
 import ./schedule { Schedule }
 import ./travel { Chain, Roads, is_quickest, leads }
@@ -33,6 +35,7 @@ pub type Survey {
   pub readonly directory: Directory,
   year: Year,
   calendars: List<Calendar>,
+  doors: List<List<Door>>,  // For each date, and then for each pharmacy.
   roads: Roads,
 }
   claim @calendars.size == @directory.pharmacies.size
@@ -50,8 +53,14 @@ pub fn Survey.new(take directory: Directory, year: Year) -> Survey {
   claim identical(result.directory, old directory) and result.year == year
 
   calendars = directory.pharmacies.map(pharmacy => pharmacy.timetable.calendar(year))
+  var doors = List.filled(year.size(), List<Door>())
+  for at, pharmacy in directory.pharmacies {
+    without_duty = pharmacy.timetable.without_duty().calendar(year)
+    for day, each in door.through_year(calendars[at], without_duty) { doors[day].push(each) }
+  }
+
   roads = Roads.new(directory.towns.size, directory.links)
-  Survey { directory, year, calendars, roads }
+  Survey { directory, year, calendars, doors, roads }
 }
 
 // If there are none, the files are probably another year's.
@@ -231,4 +240,8 @@ fn Survey.referrals(self, nearby: Nearby, pharmacy: Size?) -> List<Referral> {
   }
 
   referrals
+}
+
+pub fn Survey.guide(self, town: Size, day: Day) -> List<Stretch> {
+  guide.stretches(@nearby(town), @doors[day])
 }

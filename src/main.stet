@@ -1,6 +1,7 @@
 import cli
 import io
 import system
+import time { Date }
 import ./directory { Directory }
 import ./edition { Edition }
 import ./facts { Survey }
@@ -18,6 +19,7 @@ type Command =
   | build(folder: cli.File, Site)  // write the town pages in all four languages
   | show(folder: cli.File, pharmacy: Text, Wording)  // print one pharmacy's schedule
   | expand(folder: cli.File, Wording)  // list each date's hours, from a schedule on standard input
+  | guide(folder: cli.File, town: Text, Visit)  // print where to go at each hour of a date
 
 data Site {
   year: YearNumber,  // the year that the directory covers
@@ -29,9 +31,15 @@ data Wording {
   language: Language,  // the edition's language
 }
 
+data Visit {
+  date: Date,          // like 2027-01-14
+  language: Language,  // the edition's language
+} where YearNumber.of(date.year) is not none, "--date has to be in a year from 1 to 9999"
+
 Command is cli.Cli
 Site is cli.Cli { year as "--year YEAR", out as "--out DIR" }
 Wording is cli.Cli { year as "--year YEAR", language as "--language" }
+Visit is cli.Cli { date as "--date DATE", language as "--language" }
 
 type Failure = mistake(Text) | cant_read(Text) | cant_write(Text)
 
@@ -102,6 +110,28 @@ fn expand(folder: Path, language: Language, year: Year) {
   }
 }
 
+fn guide(folder: Path, id: Str, language: Language, date: Date) {
+  year = Year { number: date.year }
+  survey = Survey.new(Directory.load(year, name => read_source(folder, name)), year)
+  town = survey.directory.towns.find_where(each => each.id == id)
+    else fail Failure.mistake("towns.csv has no id {id}")
+  edition = load_edition(folder, language, year)
+
+  var lines = List<Text>()
+  for stretch in survey.guide(town, date.day_of_year() - 1) {
+    place = if stretch.destination is some(found) {
+      name = survey.directory.pharmacies[found.pharmacy].name
+      "{name} · {edition.details(found, town, survey.directory)}"
+    } else {
+      edition.phrases.say(:all_shut)
+    }
+
+    lines.push("{edition.hours([stretch.span])} {place}")
+  }
+
+  print_lines(lines)
+}
+
 fn run(command: Command) {
   match command {
     :build(folder, site) => build(folder.path(), site.out.path(), Year { number: site.year })
@@ -109,6 +139,7 @@ fn run(command: Command) {
       show(folder.path(), id, options.language, Year { number: options.year })
     :expand(folder, options) =>
       expand(folder.path(), options.language, Year { number: options.year })
+    :guide(folder, id, options) => guide(folder.path(), id, options.language, options.date)
   }
 }
 

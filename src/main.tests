@@ -350,3 +350,199 @@ test "an afternoon may end at 19:00, but a morning can't begin at 05:59" with sc
     ],
   )
 }
+
+fn expect_guide(arguments: Str, stdout: Str) {
+  expect run_command("guide in {arguments}") == CommandResult { stdout }
+}
+
+test "a guide leads through a closed afternoon, and back for the night's duty" with scenarios {
+  with_example(() => {
+    expect_guide(
+      "ilanz --date 2027-01-14 --language de",
+      """
+        00:00–08:00 Apoteca dil Rein · Via d’Exempel 3 · Ilanz · 081 000 00 03 · Notfalldienst
+        08:00–12:00 Apoteca dil Rein · Via d’Exempel 3 · Ilanz · 081 000 00 03
+        12:00–14:00 Calanda-Apotheke · Beispielgasse 1 · Chur (35 Min. entfernt) · 081 000 00 01
+        14:00–18:00 Apoteca Oberalp · Via d’Exempel 12 · Disentis (33 Min. entfernt) · 081 000 00 04
+        18:00–18:30 Calanda-Apotheke · Beispielgasse 1 · Chur (35 Min. entfernt) · 081 000 00 01
+        18:30–24:00 Apoteca dil Rein · Via d’Exempel 3 · Ilanz · 081 000 00 03 · Notfalldienst
+
+        """,
+    )
+  })
+}
+
+test "a town with no pharmacy has a guide too" with scenarios {
+  with_example(() => {
+    expect_guide(
+      "domat --date 2027-01-01 --language fr",
+      """
+        00h00–08h00 Plessur Apotheke & Drogerie · Musterplatz 7 · Coire (à 9 min) · 081 000 00 02 · service de garde
+        08h00–10h00 Aucune pharmacie accessible n’est ouverte.
+        10h00–12h00 Calanda-Apotheke · Beispielgasse 1 · Coire (à 9 min) · 081 000 00 01
+        12h00–18h30 Aucune pharmacie accessible n’est ouverte.
+        18h30–24h00 Plessur Apotheke & Drogerie · Musterplatz 7 · Coire (à 9 min) · 081 000 00 02 · service de garde
+
+        """,
+    )
+  })
+}
+
+// Replaces all of a file's rows, and keeps its header.
+fn set_rows(name: Str, rows: [Str]) {
+  write_file("in/{name}", "{example_file(name).lines()[0]}\n{rows.join("\n")}\n")
+}
+
+test "a guide's tie goes to the door that stays open longest, past midnight too" with scenarios {
+  with_rows(
+    [
+      "a,mon-fri,08:00-12:00 13:30-18:30,,",
+      "b,mon-fri,10:00-18:30,,",
+      "c,wed,18:00-09:00,,",
+      "d,thu,08:00-12:00,,",
+    ],
+    () => {
+      set_rows("towns.csv", ["chur,GR,Chur,,Coire,Coira,Cuira"])
+      set_rows("pharmacies.csv", [
+        "a,chur,Apotheke A,Gasse 1,081 000 00 01",
+        "b,chur,Apotheke B,Gasse 2,081 000 00 02",
+        "c,chur,Apotheke C,Gasse 3,081 000 00 03",
+        "d,chur,Apotheke D,Gasse 4,081 000 00 04",
+      ])
+      set_rows("duty.csv", ["d,20:00-08:00,2027-03-10,"])
+      expect_guide(
+        "chur --date 2027-03-10 --language de",
+        """
+          00:00–08:00 Keine erreichbare Apotheke ist offen.
+          08:00–10:00 Apotheke A · Gasse 1 · Chur · 081 000 00 01
+          10:00–13:30 Apotheke B · Gasse 2 · Chur · 081 000 00 02
+          13:30–18:00 Apotheke A · Gasse 1 · Chur · 081 000 00 01
+          18:00–20:00 Apotheke C · Gasse 3 · Chur · 081 000 00 03
+          20:00–24:00 Apotheke D · Gasse 4 · Chur · 081 000 00 04 · Notfalldienst
+
+          """,
+      )
+    },
+  )
+}
+
+test "only minutes that need a duty are marked, also in the night before the year" with scenarios {
+  with_rows(["a,thu,08:00-02:00,,", "a,fri,08:00-12:00 13:30-18:30,,"], () => {
+    set_rows("towns.csv", ["chur,GR,Chur,,Coire,Coira,Cuira"])
+    set_rows("pharmacies.csv", ["a,chur,Apotheke A,,081 000 00 01"])
+    set_rows("duty.csv", ["a,18:30-08:00,2026-12-31,", "a,08:00-22:00,2027-01-01,"])
+    expect_guide(
+      "chur --date 2027-01-01 --language it",
+      """
+        00.00–02.00 Apotheke A · Coira · 081 000 00 01
+        02.00–08.00 Apotheke A · Coira · 081 000 00 01 · servizio di turno
+        08.00–12.00 Apotheke A · Coira · 081 000 00 01
+        12.00–13.30 Apotheke A · Coira · 081 000 00 01 · servizio di turno
+        13.30–18.30 Apotheke A · Coira · 081 000 00 01
+        18.30–22.00 Apotheke A · Coira · 081 000 00 01 · servizio di turno
+        22.00–24.00 Nessuna farmacia raggiungibile è aperta.
+
+        """,
+    )
+  })
+}
+
+test "a guide follows the quickest chain there, and leaves out empty details" with scenarios {
+  with_rows(
+    [
+      "a,mon-fri,08:00-18:00,,", "b,mon-fri,14:00-18:01,,", "c,daily,07:00-21:00,,",
+      "d,daily,06:00-22:00,,", "e,daily,00:00-24:00,,",
+    ],
+    () => {
+      set_rows("towns.csv", [
+        "chur,GR,Chur,,Coire,Coira,Cuira", "masans,GR,Masans,,,,", "domat,GR,Domat/Ems,,,,Domat",
+        "ilanz,GR,Ilanz,,,,Glion", "thusis,GR,Thusis,,,Tosana,Tusaun",
+        "samnaun,GR,Samnaun,,,,Samignun",
+      ])
+      set_rows("pharmacies.csv", [
+        "a,chur,Apoteca A,Via 1,",
+        "b,masans,Apoteca B,Via 2,081 000 00 02",
+        "c,ilanz,Apoteca C,,",
+        "d,thusis,Apoteca D,Via 4,081 000 00 04",
+        "e,samnaun,Apoteca E,Via 5,081 000 00 05",
+      ])
+      set_rows("travel.csv", [
+        "chur,masans,0", "chur,domat,9", "domat,ilanz,26", "chur,ilanz,50", "chur,thusis,36",
+        "thusis,chur,20",
+      ])
+      add_rows("holidays.csv", ["2028-12-25,CH"])
+      expect_guide(
+        "chur --date 2028-02-29 --language rm",
+        """
+          00:00–06:00 Nagina apoteca cuntanschibla n’è averta.
+          06:00–07:00 Apoteca D · Via 4 · Tusaun (a 36 min) · 081 000 00 04
+          07:00–08:00 Apoteca C · Glion (a 35 min)
+          08:00–14:00 Apoteca A · Via 1 · Cuira
+          14:00–18:01 Apoteca B · Via 2 · Masans (a 0 min) · 081 000 00 02
+          18:01–21:00 Apoteca C · Glion (a 35 min)
+          21:00–22:00 Apoteca D · Via 4 · Tusaun (a 36 min) · 081 000 00 04
+          22:00–24:00 Nagina apoteca cuntanschibla n’è averta.
+
+          """,
+      )
+    },
+  )
+}
+
+test "on the year's last date, a tie counts what's left of the night" with scenarios {
+  with_rows(["a,mon-sat,08:00-18:30,,"], () => {
+    set_rows("towns.csv", ["chur,GR,Chur,,Coire,Coira,Cuira"])
+    set_rows("pharmacies.csv", [
+      "a,chur,Apotheke A,Gasse 1,081 000 00 01",
+      "b,chur,Apotheke B,Gasse 2,081 000 00 02",
+    ])
+    set_rows("duty.csv", ["a,18:30-08:00,2027-12-31,", "b,21:00-08:30,2027-12-31,"])
+    expect_guide(
+      "chur --date 2027-12-31 --language de",
+      """
+        00:00–08:00 Keine erreichbare Apotheke ist offen.
+        08:00–18:30 Apotheke A · Gasse 1 · Chur · 081 000 00 01
+        18:30–21:00 Apotheke A · Gasse 1 · Chur · 081 000 00 01 · Notfalldienst
+        21:00–24:00 Apotheke B · Gasse 2 · Chur · 081 000 00 02 · Notfalldienst
+
+        """,
+    )
+  })
+}
+
+test "a guide exits with 1 for an unknown town, and with 2 for a date that doesn't exist"
+    with scenarios {
+  with_rows(["a,mon-sat,08:00-18:30,,"], () => {
+    expect run_command("guide in davos --date 2027-03-10 --language de")
+      == CommandResult { exit_code: 1, stderr: "opening-hours: towns.csv has no id davos\n" }
+
+    date = each("2027-02-29", "2027-13-01", "0000-06-01", "10000-01-01", "14.1.2027")
+    result = run_command("guide in chur --date {date} --language de")
+    expect result.exit_code == 2 and result.stdout == "" and result.stderr.contains("--date")
+  })
+}
+
+test "the first and the last date that there can be have a guide" with scenarios {
+  with_rows(["a,daily,08:00-08:00,,"], () => {
+    date = each("0001-01-01", "9999-12-31", "2028-12-31")
+    expect_guide("chur --date {date} --language de", "00:00–24:00 A · Chur\n")
+  })
+}
+
+const guide_command = "guide in chur --date 2027-03-10 --language de"
+
+test "a guide refuses the rows that show does, for the date's year" with scenarios {
+  with_rows(["a,mon-sat,08:00-18:30,,", "a,holiday,closed,2027-12-24,"], () => {
+    expect run_command(guide_command) == no_holiday_at(3)
+    expect run_command(guide_command.replace("2027", "2028")).exit_code == 0
+  })
+}
+
+test "a guide prints nothing if any of its times would be misread" with scenarios {
+  with_rows(["a,mon-sat,08:00-18:30,,"], () => {
+    change_source("phrases/de.csv", "geschlossen", "18:30–24:00")
+    result = run_command(guide_command)
+    expect result.exit_code == 1 and result.stdout == ""
+    expect result.stderr.starts_with("opening-hours: phrases/de.csv: with these phrases")
+  })
+}
