@@ -1,4 +1,4 @@
-// All that a town's page states, worked out once and in no language. Each edition only words it.
+// All that a town's pages state, worked out once and in no language. Each edition only words it.
 
 import ./alternatives { Advice, Nearby, Suggestion }
 import ./calendar { Calendar }
@@ -20,6 +20,9 @@ spec fn Listing.lists_as_closed(self, day: Day) -> Bool {
 }
 
 pub type Facts = listings(List<Listing>) | no_pharmacy(List<Referral>)
+
+// Where to go at each hour of these dates.
+pub data Guide { days: List<Day>, stretches: List<Stretch> }
 
 // Whether there's a closed day with no alternative.
 pub fn Facts.has_dead_end(self) -> Bool {
@@ -244,4 +247,20 @@ fn Survey.referrals(self, nearby: Nearby, pharmacy: Size?) -> List<Referral> {
 
 pub fn Survey.guide(self, town: Size, day: Day) -> List<Stretch> {
   guide.stretches(@nearby(town), @doors[day])
+}
+
+// Dates that have the same stretches share a guide.
+pub fn Survey.guides(self, town: Size) -> List<Guide> {
+  nearby = @nearby(town)
+  var guides = List<Guide>()
+  for day in 0..@year.size() {
+    stretches = guide.stretches(nearby, @doors[day])
+    if guides.find_where(each => each.stretches == stretches) is some(same) {
+      guides[same].days.push(day)
+    } else {
+      guides.push(Guide { days: [day], stretches })
+    }
+  }
+
+  guides
 }

@@ -89,11 +89,13 @@ test "a build writes each edition, and the next one drops a town that has gone" 
 
     for language in Language.all {
       expect read_file("site/2027/{language.name}/towns/juf.html") is not none
+      expect read_file("site/2027/{language.name}/guides/juf.html") is not none
     }
 
     write_file("in/towns.csv", example_file("towns.csv"))
     expect run_command(build_command) == CommandResult {}
     expect read_file("site/2027/de/towns/juf.html") is none
+    expect read_file("site/2027/de/guides/juf.html") is none
     expect read_file("site/2027/rm/towns/chur.html")?.contains("Cuira: apotecas 2027") == true
   })
 }

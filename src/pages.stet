@@ -5,7 +5,8 @@ import text_search
 import ./alternatives { Advice, Suggestion }
 import ./directory { Directory }
 import ./edition { Edition }
-import ./facts { Facts, Listing, Referral, Survey }
+import ./facts { Facts, Guide, Listing, Referral, Survey }
+import ./guide { Stretch }
 import ./phrases { Phrase }
 
 const style: [u8] = embed "style.css"
@@ -31,9 +32,11 @@ pub fn write_site<E>(
   var stranded = List<Text>()
   for at, town in survey.directory.towns {
     facts = survey.facts(at)  // Once, so that the editions can't differ.
+    guides = survey.guides(at)
     if facts.has_dead_end() { stranded.push(town.id) }
     for printer in printers {
       add("{printer.code()}/towns/{town.id}.html", printer.town_page(at, facts).text())
+      add("{printer.code()}/guides/{town.id}.html", printer.guide_page(at, guides).text())
     }
   }
 
@@ -87,16 +90,20 @@ fn Printer.town_name(self, town: Size) -> Str {
   @directory.towns[town].name(@edition.phrases.language)
 }
 
-// Links to this town's page in each language, or with no town, to each index.
-fn Printer.language_links(self, town: Size?) -> Html {
+fn Printer.title(self, phrase: Phrase, town: Size) -> Text {
+  @edition.phrases.say(phrase, [@town_name(town), "{@edition.year.number}"])
+}
+
+// Links to a page in each language, given its folder and its town's id, or else to each index.
+fn Printer.language_links(self, page: (Str, Str)?) -> Html {
   var links = List<Html>()
   for edition in @editions {
     code = edition.phrases.language.name
     name = edition.phrases.say(:language_name)
     link: Html = if code == @code() {
       "<span aria-current='page'>{name}</span>\n"
-    } else if town is some(at) {
-      "<a lang='{code}' href='../../{code}/towns/{@directory.towns[at].id}.html'>{name}</a>\n"
+    } else if page is some((folder, id)) {
+      "<a lang='{code}' href='../../{code}/{folder}/{id}.html'>{name}</a>\n"
     } else {
       "<a lang='{code}' href='../{code}/index.html'>{name}</a>\n"
     }
@@ -141,7 +148,8 @@ fn Printer.town_page(self, town: Size, facts: Facts) -> Html {
       body.push("<p>{@say(:no_pharmacy)}</p>\n{@referrals(referrals, town, :all_shut)}")
   }
 
-  title = @edition.phrases.say(:town_title, [@town_name(town), "{@edition.year.number}"])
+  id = @directory.towns[town].id
+  title = @title(:town_title, town)
   document(
     @code(),
     title,
@@ -149,8 +157,9 @@ fn Printer.town_page(self, town: Size, facts: Facts) -> Html {
     """
       <nav>
       <a href='../index.html'>{@say(:all_towns)}</a>
-      {@language_links(town)}</nav>
+      {@language_links(("towns", id))}</nav>
       <h1>{title}</h1>
+      <p><a href='../guides/{id}.html'>{@title(:guide_title, town)}</a></p>
       {body}
       """,
   )
@@ -212,4 +221,41 @@ fn Printer.suggestion(self, suggestion: Suggestion, town: Size) -> Html {
   }
 
   "{link}{place}<br><span class='hours'>{@edition.hours(suggestion.hours)}</span>"
+}
+
+fn Printer.guide_page(self, town: Size, guides: [Guide]) -> Html {
+  var sections = List<Html>()
+  for each in guides {
+    var lines = List<Html>()
+    for stretch in each.stretches { lines.push(@stretch(stretch, town)) }
+    sections.push(
+      "<section>\n<h2>{@edition.dates(each.days)}</h2>\n<ul>\n{lines}</ul>\n</section>\n"
+    )
+  }
+
+  id = @directory.towns[town].id
+  title = @title(:guide_title, town)
+  document(
+    @code(),
+    title,
+    "<link rel='stylesheet' href='../../style.css'>",
+    """
+      <nav>
+      <a href='../towns/{id}.html'>{@title(:town_title, town)}</a>
+      {@language_links(("guides", id))}</nav>
+      <h1>{title}</h1>
+      <p>{@say(:guide_note)}</p>
+      <div class='guides'>
+      {sections}</div>
+      """,
+  )
+}
+
+fn Printer.stretch(self, stretch: Stretch, town: Size) -> Html {
+  times = @edition.hours([stretch.span])
+  destination = stretch.destination else return "<li><b>{times}</b> {@say(:all_shut)}</li>\n"
+  pharmacy = @directory.pharmacies[destination.pharmacy]
+  page = @directory.towns[pharmacy.town].id
+  link: Html = "<a href='../towns/{page}.html#{pharmacy.id}'>{pharmacy.name}</a>"
+  "<li><b>{times}</b> {link} · {@edition.details(destination, town, @directory)}</li>\n"
 }

@@ -1,11 +1,14 @@
-import ./fixtures { example_file, phrases_of, this_year }
-import ./phrases { Language }
+import ./fixtures { example_file, this_year }
+import ./phrases { Language, Phrases }
 
 // The example's site, with one piece of text in its files replaced.
 fn site(before: Str = "\n", after: Str = "\n") -> Map<Text, Text> {
   directory = Directory.load(this_year, name => example_file(name).replace(before, after))
-  editions =
-    Language.all.map(language => Edition { phrases: phrases_of(language), year: this_year })
+  editions = Language.all.map(language => {
+    text = example_file(language.file()).replace(before, after)
+    Edition { phrases: Phrases.parse(language, text), year: this_year }
+  })
+
   var files = Map<Text, Text>()
   _ = write_site(
     Survey.new(directory, this_year),
@@ -17,9 +20,9 @@ fn site(before: Str = "\n", after: Str = "\n") -> Map<Text, Text> {
 
 fn page(files: Map<Text, Text>, path: Str) -> Str { files.get(path) else panic("no page {path}") }
 
-test "each language has an index and a page for each town" {
+test "each language has an index, and a page and a guide for each town" {
   files = site()
-  expect files.size == 2 + 4 * (1 + 6)
+  expect files.size == 2 + 4 * (1 + 2 * 6)
   expect page(files, "index.html").contains("<a href='./rm/index.html'>Rumantsch</a>")
 
   index = page(files, "rm/index.html")
@@ -58,4 +61,38 @@ test "a town with no pharmacy doesn't speak of another one" {
 test "the editor's text can't become markup" {
   chur = page(site("Calanda-Apotheke", "<b>Calanda"), "de/towns/chur.html")
   expect chur.contains("&lt;b&gt;Calanda") and not chur.contains("<b>")
+}
+
+test "nor can it in a guide" {
+  text = each("Calanda-Apotheke", "Beispielgasse", "081 000 00 01", "Chur,", "Keine erreichbare")
+  domat = page(site(text, "<i>{text}"), "de/guides/domat.html")
+  expect domat.contains("&lt;i&gt;") and not domat.contains("<i>")
+}
+
+test "a town's page links to its guide, which links back and to the other editions" {
+  files = site()
+  top = page(files, "de/towns/ilanz.html").cut_text("<section").0
+  expect top.contains("<a href='../guides/ilanz.html'>Ilanz: Wohin zu welcher Zeit (2027)</a>")
+
+  ilanz = page(files, "rm/guides/ilanz.html")
+  expect ilanz.contains("<h1>Glion: nua ir, ura per ura (2027)</h1>\n<p>Decisiva è l’ura")
+  expect ilanz.contains("<a href='../towns/ilanz.html'>Glion: apotecas 2027</a>")
+  for code in ["de", "fr", "it"] {
+    expect ilanz.contains("href='../../{code}/guides/ilanz.html'")
+  }
+}
+
+test "dates with the same guide share it, and each stretch leads to a listing" {
+  rein = "<a href='../towns/ilanz.html#rein'>Apoteca dil Rein</a>"
+    + " · Via d’Exempel 3 · Ilanz (26 Min. entfernt) · 081 000 00 03 · Notfalldienst"
+  calanda = "<a href='../towns/chur.html#calanda'>Calanda-Apotheke</a>"
+    + " · Beispielgasse 1 · Chur (9 Min. entfernt) · 081 000 00 01"
+  expect page(site(), "de/guides/domat.html").contains("""
+    <h2>12.–14. Januar, 29. Juni bis 1. Juli</h2>
+    <ul>
+    <li><b>00:00–08:00</b> {rein}</li>
+    <li><b>08:00–18:30</b> {calanda}</li>
+    <li><b>18:30–24:00</b> {rein}</li>
+    </ul>
+    """)
 }

@@ -14,3 +14,7 @@ th, td { width: 50%; padding: 0.4rem 1rem 0.4rem 0; border-bottom: 1px solid var
 td p { margin: 0 0 0.25rem; }
 .hours { font-weight: bold; }
 footer { margin-top: 2rem; font-size: 0.875rem; }
+.guides h2 { font-size: 1rem; }
+.guides ul { padding: 0; list-style: none; }
+.guides li { padding: 0.4rem 0; border-top: 1px solid var(--rule); }
+.guides b { display: block; }
