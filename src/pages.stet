@@ -3,6 +3,7 @@
 import markup
 import text_search
 import ./alternatives { Advice, Suggestion }
+import ./date_picker
 import ./directory { Directory }
 import ./edition { Edition }
 import ./facts { Facts, Guide, Listing, Referral, Survey }
@@ -224,13 +225,15 @@ fn Printer.suggestion(self, suggestion: Suggestion, town: Size) -> Html {
 }
 
 fn Printer.guide_page(self, town: Size, guides: [Guide]) -> Html {
-  var sections = List<Html>()
+  var sections = List<Html>(), anchors: List<Text> = List.filled(@edition.year.size(), "")
   for each in guides {
+    anchor = "{@edition.year.date(each.days[0])}"
+    for day in each.days { anchors[day] = anchor }
+
     var lines = List<Html>()
     for stretch in each.stretches { lines.push(@stretch(stretch, town)) }
-    sections.push(
-      "<section>\n<h2>{@edition.dates(each.days)}</h2>\n<ul>\n{lines}</ul>\n</section>\n"
-    )
+    dates = @edition.dates(each.days)
+    sections.push("<section id='{anchor}'>\n<h2>{dates}</h2>\n<ul>\n{lines}</ul>\n</section>\n")
   }
 
   id = @directory.towns[town].id
@@ -245,6 +248,7 @@ fn Printer.guide_page(self, town: Size, guides: [Guide]) -> Html {
       {@language_links(("guides", id))}</nav>
       <h1>{title}</h1>
       <p>{@say(:guide_note)}</p>
+      {date_picker.months(@edition, anchors)}
       <div class='guides'>
       {sections}</div>
       """,

@@ -96,3 +96,10 @@ test "dates with the same guide share it, and each stretch leads to a listing" {
     </ul>
     """)
 }
+
+test "a date in the calendar links to the guide that it shares, further down" {
+  (calendar, guides) = page(site(), "de/guides/domat.html").cut_text("<div class='guides'>")
+  for day in [12, 13, 14, 29, 30, 1] { expect calendar.contains("<a href='#2027-01-12'>{day}</a>") }
+  expect calendar.count("'#2027-01-12'") == 6
+  expect guides?.contains("<section id='2027-01-12'>\n<h2>12.–14. Januar,") == true
+}

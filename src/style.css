@@ -18,3 +18,10 @@ footer { margin-top: 2rem; font-size: 0.875rem; }
 .guides ul { padding: 0; list-style: none; }
 .guides li { padding: 0.4rem 0; border-top: 1px solid var(--rule); }
 .guides b { display: block; }
+.months { display: grid; grid-template-columns: repeat(auto-fill, minmax(14rem, 1fr)); gap: 1rem 1.5rem; align-items: start; }
+.months table { table-layout: fixed; }
+.months caption { font-weight: bold; text-align: left; }
+.months th, .months td { width: auto; padding: 0; border: 0; text-align: center; overflow-wrap: anywhere; }
+.months th { border-bottom: 1px solid var(--rule); font-weight: normal; }
+.months a { display: block; padding: 0.4rem 0; }
+.months abbr { text-decoration: none; }
