@@ -38,7 +38,7 @@ pub type Survey {
   pub readonly directory: Directory,
   year: Year,
   calendars: List<Calendar>,
-  doors: List<List<Door>>,  // For each date, and then for each pharmacy.
+  doors: List<List<Frozen<Door>>>,  // For each date, and then for each pharmacy.
   roads: Roads,
 }
   claim @calendars.size == @directory.pharmacies.size
@@ -56,10 +56,15 @@ pub fn Survey.new(take directory: Directory, year: Year) -> Survey {
   claim identical(result.directory, old directory) and result.year == year
 
   calendars = directory.pharmacies.map(pharmacy => pharmacy.timetable.calendar(year))
-  var doors = List.filled(year.size(), List<Door>())
+
+  // Equal doors are shared. When few are open, each town's guide looks at all of them, and that's
+  // several times quicker if they fit in the processor's cache.
+  var doors = List.filled(year.size(), List<Frozen<Door>>()), seen = Map<Door, Frozen<Door>>()
   for at, pharmacy in directory.pharmacies {
     without_duty = pharmacy.timetable.without_duty().calendar(year)
-    for day, each in door.through_year(calendars[at], without_duty) { doors[day].push(each) }
+    for day, each in door.through_year(calendars[at], without_duty) {
+      doors[day].push(seen.get_or_insert_by(each, () => Frozen.of(each)))
+    }
   }
 
   roads = Roads.new(directory.towns.size, directory.links)

@@ -11,7 +11,7 @@ pub data Destination { pharmacy: Size, minutes: Int, is_duty: Bool }
 pub data Stretch { span: Span, destination: Destination? }
 
 // `doors` has each pharmacy's door on the date.
-pub fn stretches(nearby: Nearby, doors: [Door]) -> List<Stretch> {
+pub fn stretches(nearby: Nearby, doors: [Frozen<Door>]) -> List<Stretch> {
   var found = List<Stretch>(), start = 0
   while start < midnight {
     (destination, end) = choose(nearby, doors, start)
@@ -29,7 +29,7 @@ pub fn stretches(nearby: Nearby, doors: [Door]) -> List<Stretch> {
 
 // Returns where to go in this minute, and a time before which that can't change: the next at which
 // its mark changes, or a door that's no further away opens or shuts.
-fn choose(nearby: Nearby, doors: [Door], minute: Minute) -> (Destination?, Int) {
+fn choose(nearby: Nearby, doors: [Frozen<Door>], minute: Minute) -> (Destination?, Int) {
   var best: Destination? = none, best_shuts_at: Int = minute, end = midnight
   for route in nearby.routes {
     if best is some(found) and found.minutes < route.minutes { break }

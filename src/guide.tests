@@ -3,7 +3,12 @@ import ./fixtures { Sample, hours_of }
 
 // Takes each pharmacy's hours on one date, none of which is duty.
 fn guide(times: List<Int?>, open: [Str]) -> List<Text> {
-  doors = open.map(text => Door { open: hours_of(text), without_duty: hours_of(text), runs_on: 0 })
+  doors = open.map(text => Frozen.of(Door {
+    open: hours_of(text),
+    without_duty: hours_of(text),
+    runs_on: 0,
+  }))
+
   stretches(Nearby.new(times), doors).map(stretch => {
     name = stretch.destination.map(found => "{found.pharmacy}") else "none"
     "{hours.format([stretch.span])} {name}"
@@ -66,7 +71,7 @@ test "stretches agree with asking every pharmacy in every minute" (pharmacies: S
   doors = pharmacies.map(each => door.through_year(each.calendar(true), each.calendar(false)))
   nearby = Nearby.new(pharmacies.map(each => each.minutes()))
   for day in 0..3 {
-    found = stretches(nearby, doors.map(days => days[day]))
+    found = stretches(nearby, doors.map(days => Frozen.of(days[day])))
     var at = day * midnight
     for number, stretch in found {
       expect day * midnight + stretch.span.start == at
