@@ -1,6 +1,7 @@
 // Lays out the directory as HTML. All of its words come from the editor's files.
 
 import markup
+import parallel
 import text_search
 import ./alternatives { Advice, Suggestion }
 import ./date_picker
@@ -12,6 +13,10 @@ import ./phrases { Phrase }
 
 const style: [u8] = embed "style.css"
 
+// Enough to keep the cores busy. A town's pages can take megabytes, so they aren't all held at
+// once.
+const towns_at_once = 32
+
 // Passes each of the site's files to `add`, with its path. Returns the ids of the towns whose pages
 // have a closed day with no alternative, for the editor to look into.
 pub fn write_site<E>(
@@ -19,9 +24,6 @@ pub fn write_site<E>(
   editions: [Edition],
   add: fn(Str, [u8]) fails E,
 ) -> List<Text> {
-  // Every edition of a town's page is made from the same facts, which are that town's.
-  claim before Printer.town_page(_, town, facts) { facts == survey.facts(town) }
-
   add("style.css", style)
   add("index.html", front_page(editions).text())
 
@@ -31,17 +33,33 @@ pub fn write_site<E>(
   }
 
   var stranded = List<Text>()
-  for at, town in survey.directory.towns {
-    facts = survey.facts(at)  // Once, so that the editions can't differ.
-    guides = survey.guides(at)
-    if facts.has_dead_end() { stranded.push(town.id) }
-    for printer in printers {
-      add("{printer.code()}/towns/{town.id}.html", printer.town_page(at, facts).text())
-      add("{printer.code()}/guides/{town.id}.html", printer.guide_page(at, guides).text())
+  towns = List.filled_by(survey.directory.towns.size, at => Size(at))
+  for batch in towns.chunks(towns_at_once) {
+    for at, made in parallel.map(batch, town => town_files(survey, printers, town)) {
+      if made.has_dead_end { stranded.push(survey.directory.towns[batch[at]].id) }
+      for (path, page) in made.pages { add(path, page.text()) }
     }
   }
 
   stranded
+}
+
+data TownFiles { pages: List<(Text, Html)>, has_dead_end: Bool }
+
+fn town_files(survey: Survey, printers: [Printer], town: Size) -> TownFiles {
+  // Every edition of a town's page is made from the same facts, which are that town's.
+  claim before Printer.town_page(_, printed, facts) { facts == survey.facts(printed) }
+
+  facts = survey.facts(town)  // Once, so that the editions can't differ.
+  guides = survey.guides(town)
+  id = survey.directory.towns[town].id
+  var pages = List<(Text, Html)>()
+  for printer in printers {
+    pages.push(("{printer.code()}/towns/{id}.html", printer.town_page(town, facts)))
+    pages.push(("{printer.code()}/guides/{id}.html", printer.guide_page(town, guides)))
+  }
+
+  TownFiles { pages, has_dead_end: facts.has_dead_end() }
 }
 
 fn document(language: Str, title: Str, stylesheet: Html, body: Html) -> Html {

@@ -103,3 +103,26 @@ test "a date in the calendar links to the guide that it shares, further down" {
   expect calendar.count("'#2027-01-12'") == 6
   expect guides?.contains("<section id='2027-01-12'>\n<h2>12.–14. Januar,") == true
 }
+
+test "towns that are made side by side get their own pages, and are reported in order" {
+  ids = List.filled_by(towns_at_once + 1, at => "t{at}")
+  added = ids.map(id => "{id},GR,{id},,,,\n").join("")
+  directory = Directory.load(
+    this_year,
+    name => example_file(name) + if name == "towns.csv" { added } else { "" },
+  )
+  edition = Edition { phrases: fixtures.phrases_of(:de), year: this_year }
+  var files = Map<Text, Text>()
+  stranded = write_site(
+    Survey.new(directory, this_year),
+    [edition],
+    (path, text) => files[path] = text.utf8_lossy(),
+  )
+
+  expect stranded == ids
+  for folder in ["towns", "guides"] {
+    for id in ids {
+      expect page(files, "de/{folder}/{id}.html").contains("<h1>{id}: ")
+    }
+  }
+}
