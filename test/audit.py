@@ -1,5 +1,6 @@
 """Reads the built pages as a person would, and compares all that they say with model.py."""
 import csv
+import functools
 import html
 import os
 import re
@@ -182,6 +183,56 @@ def check_town(directory, language, text, town, routes):
             for pharmacy, section in sections or [(None, text)]]
 
 
+@functools.cache
+def guide_line(directory, language, town, start, end, destination):
+    """What the command has to print for a stretch, and the link that a page adds to it."""
+    phrases = language.phrases
+    times = [phrases["time"].format(hour=f"{time // 60:02}", minute=f"{time % 60:02}") for time in (start, end)]
+    span = phrases["span"].format(**{"from": times[0], "to": times[1]})
+    if not destination:
+        return f"{span} {phrases['all_shut']}", []
+    pharmacy, minutes, is_duty = destination
+    there, (address, phone) = directory.pharmacies[pharmacy], directory.contact(pharmacy)
+    journey = "" if there == town else f" ({phrases['travel_time'].format(minutes=minutes)})"
+    parts = [pharmacy.upper(), address, there.upper() + journey, phone, is_duty and phrases["on_duty"]]
+    return f"{span} {' · '.join(filter(None, parts))}", [f"../towns/{there}.html#{pharmacy}"]
+
+
+def read_calendar(language, text):
+    """Returns what each date links to. It has to stand in its month, and under its weekday."""
+    targets = {}
+    for caption, table in re.findall(r"<caption>(.*?)</caption>(.*?)</table>", text, re.S):
+        head, *weeks = re.findall(r"<tr>(.*?)</tr>", table)
+        assert re.findall(r"title='(.*?)'", head) == [language.phrases[name] for name in WEEKDAYS]
+        cells = [cell for week in weeks for cell in enumerate(re.findall(r"<td>(.*?)</td>", week)) if cell[1]]
+        for day, (column, cell) in zip(language.dates(caption), cells, strict=True):
+            targets[day], number = re.fullmatch(r"<a href='#(.+)'>(\d+)</a>", cell).groups()
+            assert (column, int(number)) == (day.weekday(), day.day), (day, cell)
+    return targets
+
+
+def check_guide(directory, language, text, town, guides):
+    """`guides` has the dates of each different guide, in order of their first."""
+    top, rest = text.split("<div class='guides'>")
+    assert f"</h1>\n<p>{language.phrases['guide_note']}</p>" in top and "<script" not in text
+    targets = read_calendar(language, top)
+    assert list(targets) == directory.dates
+    sections = re.findall(r"<section id='(.+?)'>\n<h2>(.*?)</h2>(.*?)</section>", rest, re.S)
+    assert len({anchor for anchor, _, _ in sections}) == len(sections)
+    for (anchor, dates, body), (stretches, days) in zip(sections, guides.items(), strict=True):
+        assert language.dates(dates) == days and all(targets[day] == anchor for day in days), (town, dates)
+        lines = [(re.sub(r"<.*?>", "", item), re.findall(r"href='(.*?)'", item))
+                 for item in re.findall(r"<li>(.*)</li>", body)]
+        assert lines == [guide_line(directory, language, town, *stretch) for stretch in stretches], (town, dates)
+
+
+def check_guide_command(directory, folder, code, town, day):
+    command = [os.environ["PROGRAM"], "guide", folder, town, "--date", str(day), "--language", code]
+    printed = subprocess.run(command, capture_output=True, encoding="utf-8", check=True).stdout
+    language, stretches = Language(code, directory.year), directory.guide(directory.by_distance(town), day)
+    assert printed.splitlines() == [guide_line(directory, language, town, *each)[0] for each in stretches], (town, day)
+
+
 def build(directory, folder):
     directory.write(folder)
     command = [os.environ["PROGRAM"], "build", folder, "--year", str(directory.year), "--out", folder / "site"]
@@ -193,8 +244,12 @@ def build(directory, folder):
 def check_site(directory, site, towns):
     languages = [Language(code, directory.year) for code in ("de", "fr", "it", "rm")]
     for town in towns:
-        routes, stated = directory.by_distance(town), []
+        routes, stated, guides = directory.by_distance(town), [], {}
+        for day in directory.dates:
+            guides.setdefault(tuple(directory.guide(routes, day)), []).append(day)
         for language in languages:
             text = Path(site, language.code, "towns", f"{town}.html").read_text(encoding="utf-8")
             stated.append(check_town(directory, language, html.unescape(text), town, routes))
+            text = Path(site, language.code, "guides", f"{town}.html").read_text(encoding="utf-8")
+            check_guide(directory, language, html.unescape(text), town, guides)
         assert all(facts == stated[0] for facts in stated), town

@@ -3,8 +3,11 @@
 It shares nothing with the program. Open minutes are the bits of a whole number.
 """
 import csv
+import functools
 import heapq
+import itertools
 import random
+import re
 import shutil
 from datetime import date, timedelta
 from pathlib import Path
@@ -18,6 +21,8 @@ UNUSUAL = USUAL + ["closed", "08:00-12:00", "07:45-12:15", "13:30-18:30", "12:00
                    "08:00-20:00", "09:00-12:00 13:30-18:30", "00:00-24:00", "20:00-02:00",
                    "06:00-09:00 17:00-22:00", "06:00-09:01", "16:59-22:00"]
 DUTY = ["18:30-08:00", "08:00-08:00", "18:00-24:00", "10:00-12:00 17:00-09:00", "18:00-18:00"]
+# Every time at which a door can open or shut.
+TURNS = sorted({0, DAY} | {int(hour) * 60 + int(minute) for hour, minute in re.findall(r"(\d\d):(\d\d)", str(UNUSUAL + DUTY))})
 
 
 def bits(start, end):
@@ -98,11 +103,16 @@ class Directory:
         starts += [day - timedelta(3) for day in (self.dates[0], self.dates[-1]) if rng.random() < 0.2]
         return [(rng.choice(DUTY), first, first + timedelta(rng.choice([0, 6]))) for first in starts]
 
+    def contact(self, pharmacy):
+        """Its address and phone, either of which may be empty."""
+        number = int(pharmacy[1:])
+        return f"Gasse {number}" if number % 3 else "", f"081 000 {number:04}" if number % 4 else ""
+
     def write(self, folder):
         shutil.copytree(EXAMPLE / "phrases", folder / "phrases")
         for name, header, rows in [
             ("towns", "id canton name de fr it rm", [(t, c, t.upper(), "", "", "", "") for t, c in self.towns.items()]),
-            ("pharmacies", "id town name address phone", [(p, t, p.upper(), "", "") for p, t in self.pharmacies.items()]),
+            ("pharmacies", "id town name address phone", [(p, t, p.upper(), *self.contact(p)) for p, t in self.pharmacies.items()]),
             ("holidays", "date place", sorted(self.holidays)),
             ("hours", "pharmacy days hours from to", [(p, *row) for p in self.rows for row in self.rows[p]]),
             ("duty", "pharmacy hours from to", [(p, *row) for p in self.duties for row in self.duties[p]]),
@@ -124,6 +134,7 @@ class Directory:
         town = self.pharmacies[pharmacy]
         return any((day, place) in self.holidays for place in ("CH", self.towns[town], town))
 
+    @functools.cache
     def regular_on(self, pharmacy, day):
         is_holiday = self.is_holiday(pharmacy, day)
         weekday = WEEKDAYS[day.weekday()]
@@ -137,6 +148,7 @@ class Directory:
             return minutes_of(chosen[1])
         return 0
 
+    @functools.cache
     def open_on(self, pharmacy, day):
         night = self.begun_on(pharmacy, day - timedelta(1)) >> DAY
         return (self.begun_on(pharmacy, day) | night) & bits(0, DAY)
@@ -160,3 +172,29 @@ class Directory:
         least = next((minutes for minutes, p in routes if meets(p, day)), None)
         tied = [(minutes, p) for minutes, p in routes if minutes == least and meets(p, day)]
         return max(tied, key=lambda route: bin(self.open_on(route[1], day)).count("1"), default=None)
+
+    def stays_open(self, pharmacy, day, minute):
+        """For how many minutes the door is open from this one on. Nothing begins in the next year."""
+        in_year = day.year == self.year
+        rest = (self.open_on(pharmacy, day) if in_year else self.begun_on(pharmacy, self.dates[-1]) >> DAY) >> minute
+        run = (rest ^ (rest + 1)).bit_length() - 1
+        return run + (self.stays_open(pharmacy, day + timedelta(1), 0) if minute + run == DAY else 0)
+
+    def destination(self, routes, day, minute):
+        """Where to go in this minute, as (pharmacy, travel time, whether it's duty), or None."""
+        for minutes, tied in itertools.groupby(routes, key=lambda route: route[0]):
+            if candidates := [p for _, p in tied if self.open_on(p, day) >> minute & 1]:
+                best = max(candidates, key=lambda p: self.stays_open(p, day, minute))
+                regular = self.regular_on(best, day) | self.regular_on(best, day - timedelta(1)) >> DAY
+                return best, minutes, not regular >> minute & 1
+        return None
+
+    def guide(self, routes, day):
+        """The date's stretches, as (start, end, destination)."""
+        stretches = []
+        for start, end in zip(TURNS, TURNS[1:]):
+            destination = self.destination(routes, day, start)
+            if stretches and stretches[-1][2] == destination:
+                start = stretches.pop()[0]
+            stretches.append((start, end, destination))
+        return stretches
