@@ -28,6 +28,20 @@ pub spec fn Calendar.open_minutes(self, day: Int) -> Int {
   range_list(0, midnight).count(minute => @is_open_at(day, minute))
 }
 
+// The first minute, from this one on, in which the door is shut. It's counted from this date's
+// 00:00. After the year's last date, the door is only open for what's left of that night.
+pub spec fn Calendar.first_shut(self, day: Int, minute: Int) -> Int {
+  decreases (@regular.size + 1 - day, midnight - minute)
+  claim result >= minute
+
+  if not @is_open_at(day, minute) { return minute }
+  if minute + 1 < midnight {
+    @first_shut(day, minute + 1)
+  } else {
+    midnight + @first_shut(day + 1, 0)
+  }
+}
+
 // Until when the night before this date lasts, or else 0. The date may be one past the last.
 pub fn Calendar.night_ends(self, day: Size) -> Minute {
   if day == 0 { return @carried_over }
@@ -83,6 +97,7 @@ fn is_by_day(open: Hours) -> Bool {
 // Returns the open minutes of this date alone, from 00:00 to 24:00.
 pub fn Calendar.hours_on(self, day: Day) -> Hours {
   claim every minute: Int { covers(result, minute) == @is_open_at(day, minute) }
+  claim hours.is_merged(result)
   claim hours.minutes_in(result) == @open_minutes(day)
 
   var spans =

@@ -1,20 +1,57 @@
 // What a guide needs to know about one pharmacy on one date.
 
 import ./calendar { Calendar }
-import ./hours { Hours, Minute, midnight }
+import ./hours { Hours, Minute, covers, is_merged, midnight }
 
 // The hours are those of the date alone, from 00:00 to 24:00.
 pub data Door {
   open: Hours,
   without_duty: Hours,
-  runs_on: Int,  // For how many minutes it's open without a break from the next date's 00:00.
+  runs_on: Size,  // For how many minutes it's open without a break from the next date's 00:00.
+}
+
+pub spec fn Door.is_tidy(self) -> Bool {
+  is_merged(@open) and is_merged(@without_duty) and every span in @open { span.end <= midnight }
+}
+
+pub spec fn Door.first_shut(self, minute: Int) -> Int {
+  decreases midnight - minute
+  claim if minute <= midnight { result >= minute }
+
+  if minute >= midnight { return midnight + @runs_on }
+  if covers(@open, minute) { @first_shut(minute + 1) } else { minute }
+}
+
+pub spec fn Door.agrees_with(self, calendar: Calendar, without_duty: Calendar, day: Int) -> Bool {
+  @is_tidy() and every minute in 0..midnight {
+    covers(@open, minute) == calendar.is_open_at(day, minute)
+      and covers(@without_duty, minute) == without_duty.is_open_at(day, minute)
+      and @first_shut(minute) == calendar.first_shut(day, minute)
+  }
 }
 
 // Returns a Door for each date. `without_duty` is the same pharmacy's calendar if it had no duties.
 pub fn through_year(calendar: Calendar, without_duty: Calendar) -> List<Door> {
-  var doors = List<Door>(), runs_on: Int = calendar.night_ends(calendar.regular.size)
-  for day in reverse 0..calendar.regular.size {
+  claim result.size == calendar.regular.size
+  claim every day in 0..result.size { result[day].agrees_with(calendar, without_duty, day) }
+
+  size = calendar.regular.size
+  var doors = List<Door>(), runs_on: Size = calendar.night_ends(size)
+  proof last_night_ends(calendar, 0)
+  for day in reverse 0..size {
+    invariant runs_on == calendar.first_shut(day, 0) and doors.size == size - day
+    invariant every at in 0..doors.size {
+      doors[at].agrees_with(calendar, without_duty, size - 1 - at)
+    }
+
     door = Door { open: calendar.hours_on(day), without_duty: without_duty.hours_on(day), runs_on }
+    prove every span in door.open { covers(door.open, span.end - 1) }
+    prove every minute in 0..midnight {
+      door.first_shut(minute) == calendar.first_shut(day, minute)
+    } by {
+      shuts_with_calendar(door, calendar, day, minute)
+    }
+
     runs_on = door.shuts_at(0)
     doors.push(door)
   }
@@ -22,10 +59,94 @@ pub fn through_year(calendar: Calendar, without_duty: Calendar) -> List<Door> {
   doors.reversed()
 }
 
+pub spec fn agree_with(
+  doors: [List<Frozen<Door>>],
+  calendars: [Calendar],
+  without_duty: [Calendar],
+) -> Bool {
+  every day in 0..doors.size {
+    doors[day].size == calendars.size == without_duty.size and every at in 0..calendars.size {
+      doors[day][at].agrees_with(calendars[at], without_duty[at], day)
+    }
+  }
+}
+
+// Returns each pharmacy's door for each of the year's dates. Equal doors are shared. When few are
+// open, each town's guide looks at all of them, and that's several times quicker if they fit in the
+// cache.
+pub fn by_date(
+  calendars: [Calendar],
+  without_duty: [Calendar],
+  day_count: Size,
+) -> List<List<Frozen<Door>>> {
+  require without_duty.size == calendars.size,
+    every each in calendars { each.regular.size == day_count }
+  claim result.size == day_count and agree_with(result, calendars, without_duty)
+
+  var doors = List.filled(day_count, List<Frozen<Door>>()), seen = Map<Door, Frozen<Door>>()
+  for at, calendar in calendars {
+    invariant doors.size == day_count and every key, value in seen { value.value == key }
+    invariant every day in 0..day_count {
+      doors[day].size == at and every other in 0..at {
+        doors[day][other].agrees_with(calendars[other], without_duty[other], day)
+      }
+    }
+
+    for day, each in through_year(calendar, without_duty[at]) {
+      invariant doors.size == day_count and every key, value in seen { value.value == key }
+      invariant every date in 0..day_count {
+        doors[date].size == (if date < day { at + 1 } else { at })
+          and every other in 0..doors[date].size {
+            doors[date][other].agrees_with(calendars[other], without_duty[other], date)
+          }
+      }
+
+      doors[day].push(seen.get_or_insert_by(each, () => Frozen.of(each)))
+    }
+  }
+
+  doors
+}
+
 // Returns the first minute, from this one on, in which the door is shut. It's counted from this
 // date's 00:00, and may be many days later.
 pub fn Door.shuts_at(self, minute: Minute) -> Int {
+  proved require @is_tidy()
+  claim result == @first_shut(minute)
+
   (is_open, until) = hours.state_at(@open, minute)
   if not is_open { return minute }
+  proof open_between(self, minute, until)
   if until == midnight { midnight + @runs_on } else { until }
+}
+
+// The rest is for the proofs.
+
+pub proof fn open_between(door: Door, start: Int, end: Int) {
+  require start <= end <= midnight, every minute in start..end { covers(door.open, minute) }
+  decreases end - start
+  claim every minute in start..=end { door.first_shut(minute) == door.first_shut(end) }
+
+  if start < end { open_between(door, start + 1, end) }
+}
+
+proof fn shuts_with_calendar(door: Door, calendar: Calendar, day: Int, from: Int) {
+  require 0 <= from < midnight, door.runs_on == calendar.first_shut(day + 1, 0)
+  require every minute in 0..midnight {
+    covers(door.open, minute) == calendar.is_open_at(day, minute)
+  }
+
+  decreases midnight - from
+  claim door.first_shut(from) == calendar.first_shut(day, from)
+
+  if from + 1 < midnight { shuts_with_calendar(door, calendar, day, from + 1) }
+}
+
+proof fn last_night_ends(calendar: Calendar, from: Int) {
+  require 0 <= from <= calendar.night_ends(calendar.regular.size)
+  decreases midnight - from
+  claim calendar.first_shut(calendar.regular.size, from)
+    == calendar.night_ends(calendar.regular.size)
+
+  if from < calendar.night_ends(calendar.regular.size) { last_night_ends(calendar, from + 1) }
 }

@@ -4,9 +4,10 @@ import ./alternatives { Advice, Nearby, Suggestion }
 import ./calendar { Calendar }
 import ./directory { Directory, are_consistent }
 import ./door { Door }
-import ./guide { Stretch }
+import ./guide { Destination, Stretch }
 import ./hours { midnight }
 import ./schedule { Schedule }
+import ./timetable { Timetable }
 import ./travel { Chain, Roads, is_quickest, leads }
 import ./year { Day, Year }
 
@@ -38,6 +39,7 @@ pub type Survey {
   pub readonly directory: Directory,
   year: Year,
   calendars: List<Calendar>,
+  without_duty: ProofOnly<List<Calendar>>,
   doors: List<List<Frozen<Door>>>,  // For each date, and then for each pharmacy.
   roads: Roads,
 }
@@ -49,6 +51,11 @@ pub type Survey {
   claim every at, pharmacy in @directory.pharmacies {
     pharmacy.timetable.is_stated_by(@calendars[at], @year)
   }
+  claim @without_duty.size == @calendars.size
+  claim every at, pharmacy in @directory.pharmacies {
+    Timetable { ..pharmacy.timetable, duties: [] }.is_stated_by(@without_duty[at], @year)
+  }
+  claim @doors.size == @year.size() and door.agree_with(@doors, @calendars, @without_duty)
   claim @roads.links == @directory.links
 
 pub fn Survey.new(take directory: Directory, year: Year) -> Survey {
@@ -56,19 +63,11 @@ pub fn Survey.new(take directory: Directory, year: Year) -> Survey {
   claim identical(result.directory, old directory) and result.year == year
 
   calendars = directory.pharmacies.map(pharmacy => pharmacy.timetable.calendar(year))
-
-  // Equal doors are shared. When few are open, each town's guide looks at all of them, and that's
-  // several times quicker if they fit in the processor's cache.
-  var doors = List.filled(year.size(), List<Frozen<Door>>()), seen = Map<Door, Frozen<Door>>()
-  for at, pharmacy in directory.pharmacies {
-    without_duty = pharmacy.timetable.without_duty().calendar(year)
-    for day, each in door.through_year(calendars[at], without_duty) {
-      doors[day].push(seen.get_or_insert_by(each, () => Frozen.of(each)))
-    }
-  }
-
+  without_duty =
+    directory.pharmacies.map(pharmacy => pharmacy.timetable.without_duty().calendar(year))
+  doors = door.by_date(calendars, without_duty, year.size())
   roads = Roads.new(directory.towns.size, directory.links)
-  Survey { directory, year, calendars, doors, roads }
+  Survey { directory, year, calendars, without_duty: proof_only(without_duty), doors, roads }
 }
 
 // If there are none, the files are probably another year's.
@@ -250,16 +249,142 @@ fn Survey.referrals(self, nearby: Nearby, pharmacy: Size?) -> List<Referral> {
   referrals
 }
 
+spec fn Survey.is_open_at(self, pharmacy: Int, day: Int, minute: Int) -> Bool {
+  0 <= pharmacy < @calendars.size and @calendars[pharmacy].is_open_at(day, minute)
+}
+
+// Whether the door is open in this minute, the trip takes as long as it says, and the minute is
+// marked exactly if the door would be shut without its duties.
+spec fn Survey.is_true_of(self, found: Destination, town: Size, day: Day, minute: Int) -> Bool {
+  @is_open_at(found.pharmacy, day, minute)
+    and is_quickest(
+      found.minutes,
+      @directory.links,
+      town,
+      @directory.pharmacies[found.pharmacy].town,
+    )
+    and found.is_duty == not @without_duty[found.pharmacy].is_open_at(day, minute)
+}
+
+// Whether nobody is sent further than some way to an open door, or nowhere although there's such a
+// way.
+spec fn Survey.is_nearest(self, choice: Destination?, town: Size, day: Day, minute: Int) -> Bool {
+  every other, pharmacy in @directory.pharmacies {
+    every chain: Chain {
+      if @is_open_at(other, day, minute)
+          and leads(chain.journeys, @directory.links, town, pharmacy.town) {
+        choice is some(found) and found.minutes <= chain.minutes()
+      }
+    }
+  }
+}
+
+// Whether of the open ones that are equally near, it stays open longest, and then is listed first.
+spec fn Survey.wins_ties(self, found: Destination, town: Size, day: Day, minute: Int) -> Bool {
+  found.pharmacy < @calendars.size and every other, pharmacy in @directory.pharmacies {
+    if @is_open_at(other, day, minute)
+        and is_quickest(found.minutes, @directory.links, town, pharmacy.town) {
+      longer_by = @calendars[found.pharmacy].first_shut(day, minute)
+        - @calendars[other].first_shut(day, minute)
+      longer_by > 0 or (longer_by == 0 and found.pharmacy <= other)
+    }
+  }
+}
+
+spec fn Survey.is_right(self, choice: Destination?, town: Size, day: Day, minute: Int) -> Bool {
+  @is_nearest(choice, town, day, minute)
+    and (choice is not some(found)
+      or (@is_true_of(found, town, day, minute) and @wins_ties(found, town, day, minute)))
+}
+
+spec fn Survey.is_guide(self, stretches: [Stretch], town: Size, day: Day) -> Bool {
+  guide.divide_a_date(stretches) and every stretch in stretches {
+    every minute in stretch.span.start..stretch.span.end {
+      @is_right(stretch.destination, town, day, minute)
+    }
+  }
+}
+
+proof fn best_is_right(
+  survey: Survey,
+  nearby: Nearby,
+  choice: Destination?,
+  town: Size,
+  day: Day,
+  minute: Int,
+) {
+  require survey.is_measured_from(nearby, town), day < survey.doors.size, 0 <= minute < midnight
+  require guide.is_best(choice, nearby.times, survey.doors[day], minute)
+  claim survey.is_right(choice, town, day, minute)
+
+  prove survey.is_nearest(choice, town, day, minute)
+  prove if choice is some(found) { survey.is_true_of(found, town, day, minute) }
+  prove if choice is some(found) { survey.wins_ties(found, town, day, minute) }
+}
+
+fn Survey.stretches(self, nearby: Nearby, day: Day) -> List<Stretch> {
+  proved require nearby.times.size == @calendars.size
+  require day < @year.size()
+  claim every town: Size {
+    if @is_measured_from(nearby, town) { @is_guide(result, town, day) }
+  }
+
+  found = guide.stretches(nearby, @doors[day])
+  prove every town: Size {
+    if @is_measured_from(nearby, town) { @is_guide(found, town, day) }
+  } by {
+    prove every stretch in found {
+      every minute in stretch.span.start..stretch.span.end {
+        @is_right(stretch.destination, town, day, minute)
+      }
+    } by {
+      best_is_right(self, nearby, stretch.destination, town, day, minute)
+    }
+  }
+
+  found
+}
+
 pub fn Survey.guide(self, town: Size, day: Day) -> List<Stretch> {
-  guide.stretches(@nearby(town), @doors[day])
+  require day < @year.size()
+  claim @is_guide(result, town, day)
+
+  @stretches(@nearby(town), day)
 }
 
 // Dates that have the same stretches share a guide.
 pub fn Survey.guides(self, town: Size) -> List<Guide> {
+  // No date is left out, and each has the very stretches that the command prints for it.
+  claim every day in 0..@year.size() {
+    any each in result { each.days.has(day) }
+  }
+
+  claim every each in result {
+    every day in each.days { day < @year.size() and each.stretches == @guide(town, day) }
+  }
+
+  // No two are the same, and they're in order of their first dates.
+  claim every each in result { each.days.size > 0 and each.days.is_sorted() }
+  claim every i in 0..result.size {
+    every j in i + 1..result.size {
+      result[i].stretches != result[j].stretches and result[i].days[0] < result[j].days[0]
+    }
+  }
+
   nearby = @nearby(town)
   var guides = List<Guide>()
   for day in 0..@year.size() {
-    stretches = guide.stretches(nearby, @doors[day])
+    invariant every each in guides {
+      each.days.size > 0 and each.days.is_sorted() and every earlier in each.days { earlier < day }
+    }
+
+    invariant every i in 0..guides.size {
+      every j in i + 1..guides.size {
+        guides[i].stretches != guides[j].stretches and guides[i].days[0] < guides[j].days[0]
+      }
+    }
+
+    stretches = @stretches(nearby, day)
     if guides.find_where(each => each.stretches == stretches) is some(same) {
       guides[same].days.push(day)
     } else {

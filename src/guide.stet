@@ -1,8 +1,8 @@
 // Divides a date into stretches, each with the pharmacy to go to from one town.
 
 import ./alternatives { Nearby }
-import ./door { Door }
-import ./hours { Minute, Span, midnight }
+import ./door { Door, open_between }
+import ./hours { Minute, Span, covers, midnight }
 
 // `minutes` is the travel time.
 pub data Destination { pharmacy: Size, minutes: Int, is_duty: Bool }
@@ -10,10 +10,78 @@ pub data Destination { pharmacy: Size, minutes: Int, is_duty: Bool }
 // It has no destination if no open pharmacy can be reached.
 pub data Stretch { span: Span, destination: Destination? }
 
+// Whether every minute of a date is in exactly one stretch, they're in order, and each is as long
+// as it can be.
+pub spec fn divide_a_date(stretches: [Stretch]) -> Bool { divide(stretches, midnight) }
+
+spec fn divide(stretches: [Stretch], end: Int) -> Bool {
+  (every minute in 0..end {
+    any stretch in stretches { stretch.span.start <= minute < stretch.span.end }
+  })
+    and (every stretch in stretches { stretch.span.end <= end })
+    and (every i in 0..stretches.size {
+      every j in i + 1..stretches.size { stretches[i].span.end <= stretches[j].span.start }
+    })
+    and every i in 1..stretches.size { stretches[i - 1].destination != stretches[i].destination }
+}
+
+// Whether it's open in this minute, and has its true travel time and mark.
+spec fn Destination.is_truthful(self, times: [Int?], doors: [Frozen<Door>], minute: Int) -> Bool {
+  @pharmacy < doors.size
+    and @pharmacy < times.size
+    and times[@pharmacy] == @minutes
+    and covers(doors[@pharmacy].open, minute)
+    and @is_duty == not covers(doors[@pharmacy].without_duty, minute)
+}
+
+// Whether it's nearer than the other, or else stays open longer, or else isn't listed after it.
+spec fn Destination.wins_over(
+  self,
+  other: Int,
+  minutes: Int,
+  doors: [Frozen<Door>],
+  minute: Int,
+) -> Bool {
+  if @minutes != minutes { return @minutes < minutes }
+  if not (@pharmacy < doors.size and 0 <= other < doors.size) { return false }
+  longer_by = doors[@pharmacy].first_shut(minute) - doors[other].first_shut(minute)
+  longer_by > 0 or (longer_by == 0 and @pharmacy <= other)
+}
+
+pub spec fn is_best(
+  choice: Destination?,
+  times: [Int?],
+  doors: [Frozen<Door>],
+  minute: Int,
+) -> Bool {
+  (choice is not some(found) or found.is_truthful(times, doors, minute))
+    and every other in 0..min(times.size, doors.size) {
+      if covers(doors[other].open, minute) and times[other] is some(minutes) {
+        choice is some(found) and found.wins_over(other, minutes, doors, minute)
+      }
+    }
+}
+
 // `doors` has each pharmacy's door on the date.
 pub fn stretches(nearby: Nearby, doors: [Frozen<Door>]) -> List<Stretch> {
+  proved require doors.size == nearby.times.size and every door in doors { door.is_tidy() }
+  claim divide_a_date(result)
+  claim every stretch in result {
+    every minute in stretch.span.start..stretch.span.end {
+      is_best(stretch.destination, nearby.times, doors, minute)
+    }
+  }
+
   var found = List<Stretch>(), start = 0
   while start < midnight {
+    invariant 0 <= start <= midnight and divide(found, start)
+    invariant start == if found.size == 0 { 0 } else { found[found.size - 1].span.end }
+    invariant every stretch in found {
+      every minute in stretch.span.start..stretch.span.end {
+        is_best(stretch.destination, nearby.times, doors, minute)
+      }
+    }
+
     (destination, end) = choose(nearby, doors, start)
     if found.last() is some(last) and last.destination == destination {
       found[found.size - 1].span.end = end
@@ -27,16 +95,54 @@ pub fn stretches(nearby: Nearby, doors: [Frozen<Door>]) -> List<Stretch> {
   found
 }
 
+// Whether the door neither opens nor shuts from `start` until `end`.
+spec fn is_steady(door: Door, start: Int, end: Int) -> Bool {
+  every minute in start..end {
+    covers(door.open, minute) == covers(door.open, start)
+      and (not covers(door.open, start) or door.first_shut(minute) == door.first_shut(start))
+  }
+}
+
 // Returns where to go in this minute, and a time before which that can't change: the next at which
 // its mark changes, or a door that's no further away opens or shuts.
 fn choose(nearby: Nearby, doors: [Frozen<Door>], minute: Minute) -> (Destination?, Int) {
+  proved require doors.size == nearby.times.size and every door in doors { door.is_tidy() }
+  claim minute < result.1 <= midnight
+  claim every later in minute..result.1 { is_best(result.0, nearby.times, doors, later) }
+
+  routes = nearby.routes
   var best: Destination? = none, best_shuts_at: Int = minute, end = midnight
-  for route in nearby.routes {
+  for at, route in routes {
+    invariant minute < end <= midnight
+    invariant if best is none { best_shuts_at == minute }
+    invariant if best is some(found) {
+      found.pharmacy < doors.size
+        and best_shuts_at == doors[found.pharmacy].first_shut(minute)
+        and is_steady(doors[found.pharmacy].value, minute, end)
+        and (every later in minute..end { found.is_truthful(nearby.times, doors, later) })
+        and every i in at..routes.size {
+          found.minutes < routes[i].minutes
+            or (found.minutes == routes[i].minutes and found.pharmacy < routes[i].pharmacy)
+        }
+    }
+
+    invariant every i in 0..at { is_steady(doors[routes[i].pharmacy].value, minute, end) }
+    invariant every i in 0..at {
+      if covers(doors[routes[i].pharmacy].open, minute) {
+        best is some(found)
+          and found.wins_over(routes[i].pharmacy, routes[i].minutes, doors, minute)
+      }
+    }
+
     if best is some(found) and found.minutes < route.minutes { break }
 
     door = doors[route.pharmacy]
     (is_open, until) = hours.state_at(door.open, minute)
     end = min(end, until)
+    prove is_steady(door.value, minute, end) by {
+      if is_open { open_between(door.value, minute, end) }
+    }
+
     if is_open and door.shuts_at(minute) > best_shuts_at {
       (is_regular, marked_until) = hours.state_at(door.without_duty, minute)
       best = Destination {

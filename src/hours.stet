@@ -84,6 +84,11 @@ pub fn overrun(spans: [Span]) -> Minute {
 
 // Returns whether a date's merged hours cover this minute, and until when that stays so.
 pub fn state_at(spans: [Span], minute: Minute) -> (Bool, Int) {
+  proved require is_merged(spans)
+  claim minute < result.1
+  claim every later in minute..result.1 { covers(spans, later) == result.0 }
+  claim if result.0 { covers(spans, result.1 - 1) and not covers(spans, result.1) }
+
   for span in spans {
     if minute < span.start { return (false, span.start) }
     if minute < span.end { return (true, span.end) }

@@ -47,8 +47,9 @@ pub fn write_site<E>(
 data TownFiles { pages: List<(Text, Html)>, has_dead_end: Bool }
 
 fn town_files(survey: Survey, printers: [Printer], town: Size) -> TownFiles {
-  // Every edition of a town's page is made from the same facts, which are that town's.
+  // Every edition of a town's pages is made from the same facts, which are that town's.
   claim before Printer.town_page(_, printed, facts) { facts == survey.facts(printed) }
+  claim before Printer.guide_page(_, printed, guides) { guides == survey.guides(printed) }
 
   facts = survey.facts(town)  // Once, so that the editions can't differ.
   guides = survey.guides(town)
