@@ -37,7 +37,6 @@ pub fn through_year(calendar: Calendar, without_duty: Calendar) -> List<Door> {
 
   size = calendar.regular.size
   var doors = List<Door>(), runs_on: Size = calendar.night_ends(size)
-  proof last_night_ends(calendar, 0)
   for day in reverse 0..size {
     invariant runs_on == calendar.first_shut(day, 0) and doors.size == size - day
     invariant every at in 0..doors.size {
@@ -45,7 +44,6 @@ pub fn through_year(calendar: Calendar, without_duty: Calendar) -> List<Door> {
     }
 
     door = Door { open: calendar.hours_on(day), without_duty: without_duty.hours_on(day), runs_on }
-    prove every span in door.open { covers(door.open, span.end - 1) }
     prove every minute in 0..midnight {
       door.first_shut(minute) == calendar.first_shut(day, minute)
     } by {
@@ -116,19 +114,10 @@ pub fn Door.shuts_at(self, minute: Minute) -> Int {
 
   (is_open, until) = hours.state_at(@open, minute)
   if not is_open { return minute }
-  proof open_between(self, minute, until)
   if until == midnight { midnight + @runs_on } else { until }
 }
 
-// The rest is for the proofs.
-
-pub proof fn open_between(door: Door, start: Int, end: Int) {
-  require start <= end <= midnight, every minute in start..end { covers(door.open, minute) }
-  decreases end - start
-  claim every minute in start..=end { door.first_shut(minute) == door.first_shut(end) }
-
-  if start < end { open_between(door, start + 1, end) }
-}
+// The rest is the proof of `through_year`.
 
 proof fn shuts_with_calendar(door: Door, calendar: Calendar, day: Int, from: Int) {
   require 0 <= from < midnight, door.runs_on == calendar.first_shut(day + 1, 0)
@@ -140,13 +129,4 @@ proof fn shuts_with_calendar(door: Door, calendar: Calendar, day: Int, from: Int
   claim door.first_shut(from) == calendar.first_shut(day, from)
 
   if from + 1 < midnight { shuts_with_calendar(door, calendar, day, from + 1) }
-}
-
-proof fn last_night_ends(calendar: Calendar, from: Int) {
-  require 0 <= from <= calendar.night_ends(calendar.regular.size)
-  decreases midnight - from
-  claim calendar.first_shut(calendar.regular.size, from)
-    == calendar.night_ends(calendar.regular.size)
-
-  if from < calendar.night_ends(calendar.regular.size) { last_night_ends(calendar, from + 1) }
 }

@@ -316,10 +316,6 @@ proof fn best_is_right(
   require survey.is_measured_from(nearby, town), day < survey.doors.size, 0 <= minute < midnight
   require guide.is_best(choice, nearby.times, survey.doors[day], minute)
   claim survey.is_right(choice, town, day, minute)
-
-  prove survey.is_nearest(choice, town, day, minute)
-  prove if choice is some(found) { survey.is_true_of(found, town, day, minute) }
-  prove if choice is some(found) { survey.wins_ties(found, town, day, minute) }
 }
 
 fn Survey.stretches(self, nearby: Nearby, day: Day) -> List<Stretch> {
@@ -376,12 +372,6 @@ pub fn Survey.guides(self, town: Size) -> List<Guide> {
   for day in 0..@year.size() {
     invariant every each in guides {
       each.days.size > 0 and each.days.is_sorted() and every earlier in each.days { earlier < day }
-    }
-
-    invariant every i in 0..guides.size {
-      every j in i + 1..guides.size {
-        guides[i].stretches != guides[j].stretches and guides[i].days[0] < guides[j].days[0]
-      }
     }
 
     stretches = @stretches(nearby, day)

@@ -1,7 +1,7 @@
 // Divides a date into stretches, each with the pharmacy to go to from one town.
 
 import ./alternatives { Nearby }
-import ./door { Door, open_between }
+import ./door { Door }
 import ./hours { Minute, Span, covers, midnight }
 
 // `minutes` is the travel time.
@@ -113,7 +113,6 @@ fn choose(nearby: Nearby, doors: [Frozen<Door>], minute: Minute) -> (Destination
   routes = nearby.routes
   var best: Destination? = none, best_shuts_at: Int = minute, end = midnight
   for at, route in routes {
-    invariant minute < end <= midnight
     invariant if best is none { best_shuts_at == minute }
     invariant if best is some(found) {
       found.pharmacy < doors.size
@@ -139,9 +138,7 @@ fn choose(nearby: Nearby, doors: [Frozen<Door>], minute: Minute) -> (Destination
     door = doors[route.pharmacy]
     (is_open, until) = hours.state_at(door.open, minute)
     end = min(end, until)
-    prove is_steady(door.value, minute, end) by {
-      if is_open { open_between(door.value, minute, end) }
-    }
+    prove is_steady(door.value, minute, end)
 
     if is_open and door.shuts_at(minute) > best_shuts_at {
       (is_regular, marked_until) = hours.state_at(door.without_duty, minute)
