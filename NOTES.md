@@ -51,6 +51,10 @@ None.
 - A guide marks a minute as duty if that door would be shut without its duties, also in what's left of
   the night before the year.
 - A stretch is a longest run of minutes with the same pharmacy and the same mark, or with none.
+- `guide` refuses a phrase table that would make one of its own times read wrongly. As with `show`, a
+  phrase that only misleads in some other text doesn't stop it. A date in the year 0 is a wrong option.
+- A guide page's calendar begins its weeks on Monday, and heads each month with its dates, as in
+  "1.–31 da schaner". Weekdays keep their first two letters, or more if two would then look alike.
 - Where no open pharmacy can be reached, the page of a town with no pharmacy says `all_shut`, and a
   pharmacy's closed day says `none_open`.
 - Journeys chain, and the quickest chain counts, even where a slower direct one is given. A time holds

@@ -3,7 +3,8 @@
 Turns an editor's CSV files into a Swiss pharmacy directory for one year, with a page for each town in
 German, French, Italian and Romansh. Each schedule is condensed to a few lines, and each closed day
 names the nearest other pharmacy that's open, with its hours and the travel time. A closed day is a
-date on which the door is shut from 09:00 to 17:00, even if it's open at night.
+date on which the door is shut from 09:00 to 17:00, even if it's open at night. Each town also has a
+guide, which says where to go at any hour of any date.
 
 ## Running it
 
@@ -13,7 +14,8 @@ date on which the door is shut from 09:00 to 17:00, even if it's open at night.
 Open tmp/site/2027/index.html. Each build replaces that year's whole folder, so keep nothing else in it.
 It also uses and removes .2027.draft and .2027.old beside that folder. It stops if one of the three
 holds the editor's files, or isn't empty and wasn't made by a build.
-2,100 towns and 1,800 pharmacies take about four seconds.
+2,100 towns and 1,800 pharmacies take about twelve seconds on four cores. With varied hours and duty,
+their pages take about 2 GB, and a build needs room for the old ones beside the new.
 
 `show` prints one schedule. `expand` turns printed lines back into each date's hours, using only the
 phrase table. If the year's last night runs past midnight, it adds a line for what's left of that.
@@ -31,8 +33,20 @@ phrase table. If the year's last night runs past midnight, it adds a line for wh
     2027-01-16 00:00-16:00 18:30-24:00
     2027-01-17 00:00-08:00
 
-It exits with 1 for a mistake in the input, 2 for a wrong option or a file that can't be read, and 3
-if the pages can't be written.
+`guide` prints a town's guide for one date: each stretch of the day, with the nearest pharmacy that's
+open then, which may be the town's own. The same is on the town's guide page, such as
+2027/de/guides/ilanz.html, below a calendar of the year. Dates that have the same guide share it there.
+
+    $ tmp/opening-hours guide example ilanz --date 2027-01-14 --language de
+    00:00–08:00 Apoteca dil Rein · Via d’Exempel 3 · Ilanz · 081 000 00 03 · Notfalldienst
+    08:00–12:00 Apoteca dil Rein · Via d’Exempel 3 · Ilanz · 081 000 00 03
+    12:00–14:00 Calanda-Apotheke · Beispielgasse 1 · Chur (35 Min. entfernt) · 081 000 00 01
+    14:00–18:00 Apoteca Oberalp · Via d’Exempel 12 · Disentis (33 Min. entfernt) · 081 000 00 04
+    18:00–18:30 Calanda-Apotheke · Beispielgasse 1 · Chur (35 Min. entfernt) · 081 000 00 01
+    18:30–24:00 Apoteca dil Rein · Via d’Exempel 3 · Ilanz · 081 000 00 03 · Notfalldienst
+
+The program exits with 1 for a mistake in the input or an unknown town or pharmacy, 2 for a wrong option
+or a file that can't be read, and 3 if the pages can't be written.
 
 ## The editor's files
 
@@ -76,8 +90,8 @@ made from:
 - A date is among a pharmacy's closed days exactly if its door is shut from 09:00 to 17:00, counting
   duty and the night before. Every closed day gets the advice for that very date, measured from that
   town. In a town with no pharmacy, every day does.
-- A suggested pharmacy is another one, it's open on that date, and its hours and travel time are its
-  true ones.
+- A pharmacy that's suggested for a closed day is another one, it's open on that date, and its hours
+  and travel time are its true ones.
 - No other open pharmacy that can be reached is nearer than the first suggestion, and there is a
   suggestion whenever such a one exists.
 - If the first is shut from 09:00 to 17:00, the nearest that's open at some time between them follows
@@ -85,13 +99,25 @@ made from:
   follows. In no other case is there a second suggestion.
 - Of those that are equally near, the one with the most open minutes on that date is suggested, and
   then the first in pharmacies.csv. That holds for both suggestions.
-- All four editions of a town's page are given the same facts, which are that town's.
+- In a guide, every minute of the date is in exactly one stretch. The stretches are in order, and no two
+  in a row have the same pharmacy and mark, or both have none.
+- A stretch's pharmacy is open in each of its minutes, its travel time is the true one, and none that's
+  open then is nearer. It names none only if no open one can be reached.
+- Of those that are equally near, it's the one that stays open longest from that minute without a
+  break, up to the end of the year's last night, and then the first in pharmacies.csv.
+- A minute is marked as duty exactly if that door would be shut without its duties, also in what's left
+  of the night before the year.
+- A town's guides cover every date, each with the stretches that are worked out for the `guide`
+  command. Dates with the same stretches share one guide, and guides are in order of their first dates.
+- All four editions of a town's page and of its guide page are given the same facts, which are that
+  town's.
 
 The proofs are about runs that finish. They don't rule out a crash, or that good files are refused,
 and they stop before any wording.
 
 **Checked on every run:** each schedule, list of dates and set of hours is read back from its printed
-text in each language. If one comes back different, the build stops and the old pages stay.
+text in each language. If one comes back different, the build stops and the old pages stay. `guide`
+checks its times in the same way before it prints any.
 
 **Only tested:**
 - Reading the files. That includes what a cell of days or hours means, which pharmacy a row belongs
@@ -100,6 +126,9 @@ text in each language. If one comes back different, the build stops and the old 
 - That a phrase such as "except Thursday afternoon" means to a reader what it means to the proof, and
   that each page prints all of its facts in the right places, the same in all four editions. The
   scripts in test/, which need Python 3, compare the built pages with an independent model.
+- That `guide` takes the town and the date that were asked for, that it and the guide pages word each
+  stretch rightly and alike, and that each date in the calendar leads to its guide. The same scripts
+  check those. The calendar's style is made to fit a phone, but no test lays it out in a browser.
 - That a week has no shorter split into clauses. Seasons are chosen by rules of thumb.
 - That a build leaves alone the editor's files, and any folder that no build made.
 - That a failed or interrupted build leaves all the old pages or all the new ones. This is tested on

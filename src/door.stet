@@ -14,6 +14,7 @@ pub spec fn Door.is_tidy(self) -> Bool {
   is_merged(@open) and is_merged(@without_duty) and every span in @open { span.end <= midnight }
 }
 
+// What `shuts_at` has to return, found a minute at a time.
 pub spec fn Door.first_shut(self, minute: Int) -> Int {
   decreases midnight - minute
   claim if minute <= midnight { result >= minute }

@@ -13,8 +13,7 @@ import ./phrases { Phrase }
 
 const style: [u8] = embed "style.css"
 
-// Enough to keep the cores busy. A town's pages can take megabytes, so they aren't all held at
-// once.
+// Enough to keep the cores busy. A town's pages can take megabytes, so few are held at once.
 const towns_at_once = 32
 
 // Passes each of the site's files to `add`, with its path. Returns the ids of the towns whose pages
