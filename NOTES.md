@@ -1,7 +1,11 @@
 # Notes
 
 ## Open questions about the spec
-None.
+Should a night's stretch run on after a nearer pharmacy has opened? The ticket "Show when the night
+ends" lets it go on "until that door shuts or its mark changes". If a duty 35 minutes away lasts until
+09:00, and the town's own pharmacy opens at 08:00, that would break rule 9, which the ticket doesn't
+name. So the stretch reads "18:30–08:00 am Folgetag", and it ends at 24:00 if the nearer one opens at
+00:00. To show the door's own closing time instead, rule 9 would have to stop at 24:00.
 
 ## Rules that must always hold
 1. A printed schedule gives back exactly the minutes that the editor supplied, including duty that
@@ -16,9 +20,11 @@ None.
 7. A build never removes or moves the files that it's made from, or those in a folder that no build
    made.
 8. No printed "afternoon" takes away a minute after 19:00, and no "morning" one before 06:00.
-9. In a town's guide, every minute of every date is in exactly one stretch. Its pharmacy is open in
-   that minute, and none that's open then is nearer. It names none only if no open one can be reached.
+9. In a date's guide, every minute from 00:00 to 24:00 is in exactly one stretch. A stretch's pharmacy
+   is open in each of its minutes, past midnight too, and none that's open then is nearer. It names
+   none only if no open one can be reached.
 10. The four guide pages and the `guide` command state the same facts.
+11. Running on past midnight never changes the pharmacy or the mark of a minute from 00:00 to 24:00.
 
 ## Other rules
 - Hours are by the clock on the wall, so the two nights on which the clocks change are like any other.
@@ -50,7 +56,16 @@ None.
   night counts. So a guide may move on from a pharmacy that's still open.
 - A guide marks a minute as duty if that door would be shut without its duties, also in what's left of
   the night before the year.
-- A stretch is a longest run of minutes with the same pharmacy and the same mark, or with none.
+- Up to 24:00, a stretch is a longest run of minutes with the same pharmacy and the same mark, or with
+  none.
+- A date's last stretch runs on past midnight until its door shuts, its mark changes, a nearer pharmacy
+  opens or it has lasted 24 hours. One with no pharmacy ends at 24:00. It makes no difference on which
+  date the hours after midnight begin.
+- A pharmacy that's equally near doesn't end a stretch after midnight, even if it wins the tie in the
+  next date's guide, which still begins at 00:00.
+- After 31 December, only what's left of the last night counts: for the door, for the mark, and for
+  whether a nearer one is open.
+- On a page, dates share a guide only if their last stretches also end at the same time.
 - `guide` refuses a phrase table that would make one of its own times read wrongly. As with `show`, a
   phrase that only misleads in some other text doesn't stop it. A date in the year 0 is a wrong option.
 - A guide page's calendar begins its weeks on Monday, and heads each month with its dates, as in
