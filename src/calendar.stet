@@ -48,6 +48,14 @@ pub fn Calendar.night_ends(self, day: Size) -> Minute {
   max(hours.overrun(@regular[day - 1]), hours.overrun(@duty[day - 1]))
 }
 
+// What's left of the year's last night, as hours of the date after it.
+pub fn Calendar.left_over(self) -> Hours {
+  claim every minute: Int { covers(result, minute) == @is_open_at(@regular.size, minute) }
+
+  end = @night_ends(@regular.size)
+  if end > 0 { [Span { start: 0, end }] } else { [] }
+}
+
 // Whether an opening or a duty begins on this date.
 pub fn Calendar.opens_on(self, day: Day) -> Bool {
   claim result == any minute in 0..midnight { @begun_on_covers(day, minute) }

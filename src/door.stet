@@ -31,18 +31,19 @@ pub spec fn Door.agrees_with(self, calendar: Calendar, without_duty: Calendar, d
   }
 }
 
-// Returns a Door for each date. `without_duty` is the same pharmacy's calendar if it had no duties.
+// Returns a Door for each date, and one more for what's left of the last night. `without_duty` is
+// the same pharmacy's calendar if it had no duties.
 pub fn through_year(calendar: Calendar, without_duty: Calendar) -> List<Door> {
-  claim result.size == calendar.regular.size
+  require without_duty.regular.size == calendar.regular.size
+  claim result.size == calendar.regular.size + 1
   claim every day in 0..result.size { result[day].agrees_with(calendar, without_duty, day) }
 
   size = calendar.regular.size
-  var doors = List<Door>(), runs_on: Size = calendar.night_ends(size)
+  after = Door { open: calendar.left_over(), without_duty: without_duty.left_over(), runs_on: 0 }
+  var doors: List<Door> = [after], runs_on: Size = after.shuts_at(0)
   for day in reverse 0..size {
-    invariant runs_on == calendar.first_shut(day, 0) and doors.size == size - day
-    invariant every at in 0..doors.size {
-      doors[at].agrees_with(calendar, without_duty, size - 1 - at)
-    }
+    invariant runs_on == calendar.first_shut(day, 0) and doors.size == size + 1 - day
+    invariant every at in 0..doors.size { doors[at].agrees_with(calendar, without_duty, size - at) }
 
     door = Door { open: calendar.hours_on(day), without_duty: without_duty.hours_on(day), runs_on }
     prove every minute in 0..midnight {
@@ -70,9 +71,9 @@ pub spec fn agree_with(
   }
 }
 
-// Returns each pharmacy's door for each of the year's dates. Equal doors are shared. When few are
-// open, each town's guide looks at all of them, and that's several times quicker if they fit in the
-// cache.
+// Returns each pharmacy's door for each of the year's dates, and for the one after them. Equal
+// doors are shared. When few are open, each town's guide looks at all of them, and that's several
+// times quicker if they fit in the cache.
 pub fn by_date(
   calendars: [Calendar],
   without_duty: [Calendar],
@@ -80,20 +81,20 @@ pub fn by_date(
 ) -> List<List<Frozen<Door>>> {
   require without_duty.size == calendars.size,
     every each in calendars { each.regular.size == day_count }
-  claim result.size == day_count and agree_with(result, calendars, without_duty)
+  claim result.size == day_count + 1 and agree_with(result, calendars, without_duty)
 
-  var doors = List.filled(day_count, List<Frozen<Door>>()), seen = Map<Door, Frozen<Door>>()
+  var doors = List.filled(day_count + 1, List<Frozen<Door>>()), seen = Map<Door, Frozen<Door>>()
   for at, calendar in calendars {
-    invariant doors.size == day_count and every key, value in seen { value.value == key }
-    invariant every day in 0..day_count {
+    invariant doors.size == day_count + 1 and every key, value in seen { value.value == key }
+    invariant every day in 0..doors.size {
       doors[day].size == at and every other in 0..at {
         doors[day][other].agrees_with(calendars[other], without_duty[other], day)
       }
     }
 
     for day, each in through_year(calendar, without_duty[at]) {
-      invariant doors.size == day_count and every key, value in seen { value.value == key }
-      invariant every date in 0..day_count {
+      invariant doors.size == day_count + 1 and every key, value in seen { value.value == key }
+      invariant every date in 0..doors.size {
         doors[date].size == (if date < day { at + 1 } else { at })
           and every other in 0..doors[date].size {
             doors[date][other].agrees_with(calendars[other], without_duty[other], date)

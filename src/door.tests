@@ -38,3 +38,14 @@ test "the night before the year is told apart into hours and duty" {
   expect door_on("01-01", timetable)
     == Door { open: hours_of("00:00-08:00"), without_duty: hours_of("00:00-02:00"), runs_on: 0 }
 }
+
+test "the door after the year has what's left of the last night, and nothing that begins then" {
+  timetable = Timetable {
+    rows: [row("fri", "08:00-02:00"), row("sat", "08:00-16:00")],
+    duties: [duty("2027-12-31..2028-01-01", "18:30-08:00")],
+  }
+
+  doors = through_year(timetable.calendar(this_year), timetable.without_duty().calendar(this_year))
+  expect doors[365..]
+    == [Door { open: hours_of("00:00-08:00"), without_duty: hours_of("00:00-02:00"), runs_on: 0 }]
+}

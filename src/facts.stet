@@ -40,7 +40,7 @@ pub type Survey {
   year: Year,
   calendars: List<Calendar>,
   without_duty: ProofOnly<List<Calendar>>,
-  doors: List<List<Frozen<Door>>>,  // For each date, and then for each pharmacy.
+  doors: List<List<Frozen<Door>>>,  // For each date and one more, and then for each pharmacy.
   roads: Roads,
 }
   claim @calendars.size == @directory.pharmacies.size
@@ -55,7 +55,7 @@ pub type Survey {
   claim every at, pharmacy in @directory.pharmacies {
     Timetable { ..pharmacy.timetable, duties: [] }.is_stated_by(@without_duty[at], @year)
   }
-  claim @doors.size == @year.size() and door.agree_with(@doors, @calendars, @without_duty)
+  claim @doors.size == @year.size() + 1 and door.agree_with(@doors, @calendars, @without_duty)
   claim @roads.links == @directory.links
 
 pub fn Survey.new(take directory: Directory, year: Year) -> Survey {

@@ -5,7 +5,7 @@ import time { Date }
 import ./directory { Directory }
 import ./edition { Edition }
 import ./facts { Survey }
-import ./hours { Span }
+import ./hours
 import ./pages
 import ./phrases { Language, Phrases }
 import ./publish { NotOurs }
@@ -103,10 +103,9 @@ fn expand(folder: Path, language: Language, year: Year) {
   calendar = reading.schedule(lines, edition.phrases, year).expand(year)
 
   print_lines(year.days().map(day => "{year.date(day)} {hours.format(calendar.hours_on(day))}"))
-  last_night_ends = calendar.night_ends(year.size())
-  if last_night_ends > 0 {
-    open = hours.format([Span { start: 0, end: last_night_ends }])
-    Console.print("{(year.number + 1).zero_pad(4)}-01-01 {open}")
+  left_over = calendar.left_over()
+  if not left_over.is_empty() {
+    Console.print("{(year.number + 1).zero_pad(4)}-01-01 {hours.format(left_over)}")
   }
 }
 
