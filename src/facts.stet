@@ -325,7 +325,7 @@ fn Survey.stretches(self, nearby: Nearby, day: Day) -> List<Stretch> {
     if @is_measured_from(nearby, town) { @is_guide(result, town, day) }
   }
 
-  found = guide.stretches(nearby, @doors[day])
+  found = guide.stretches(nearby, @doors[day], @doors[day + 1])
   prove every town: Size {
     if @is_measured_from(nearby, town) { @is_guide(found, town, day) }
   } by {

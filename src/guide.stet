@@ -7,7 +7,8 @@ import ./hours { Minute, Span, covers, midnight }
 // `minutes` is the travel time.
 pub data Destination { pharmacy: Size, minutes: Int, is_duty: Bool }
 
-// It has no destination if no open pharmacy can be reached.
+// It has no destination if no open pharmacy can be reached. A date's last one may end after
+// midnight.
 pub data Stretch { span: Span, destination: Destination? }
 
 // Whether every minute of a date is in exactly one stretch, they're in order, and each is as long
@@ -62,8 +63,46 @@ pub spec fn is_best(
     }
 }
 
-// `doors` has each pharmacy's door on the date.
-pub fn stretches(nearby: Nearby, doors: [Frozen<Door>]) -> List<Stretch> {
+// `doors` has each pharmacy's door on the date, and `next_doors` on the date after it.
+pub fn stretches(
+  nearby: Nearby,
+  doors: [Frozen<Door>],
+  next_doors: [Frozen<Door>],
+) -> List<Stretch> {
+  proved require doors.size == nearby.times.size and every door in doors { door.is_tidy() }
+  proved require next_doors.size == doors.size and every door in next_doors { door.is_tidy() }
+
+  var found = until_midnight(nearby, doors)
+  edit last = found[found.size - 1]
+  if last.destination is some(destination) {
+    // It lasts 24 hours at most.
+    last.span.end = midnight + min(night_ends(destination, nearby, next_doors), last.span.start)
+  }
+
+  found
+}
+
+// Returns the time on the next date at which its door shuts, its mark changes or a nearer door
+// opens. That's 0 if it can't run on past midnight at all.
+fn night_ends(destination: Destination, nearby: Nearby, next_doors: [Frozen<Door>]) -> Int {
+  proved require next_doors.size == nearby.times.size
+  proved require every door in next_doors { door.is_tidy() }
+
+  door = next_doors[destination.pharmacy]
+  (is_open, open_until) = hours.state_at(door.open, 0)
+  (is_regular, marked_until) = hours.state_at(door.without_duty, 0)
+  if not is_open or is_regular == destination.is_duty { return 0 }
+
+  var end = min(open_until, marked_until)
+  for route in nearby.routes {
+    if route.minutes >= destination.minutes { break }
+    if next_doors[route.pharmacy].open.first() is some(opening) { end = min(end, opening.start) }
+  }
+
+  end
+}
+
+fn until_midnight(nearby: Nearby, doors: [Frozen<Door>]) -> List<Stretch> {
   proved require doors.size == nearby.times.size and every door in doors { door.is_tidy() }
   claim divide_a_date(result)
   claim every stretch in result {

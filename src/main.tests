@@ -367,7 +367,7 @@ test "a guide leads through a closed afternoon, and back for the night's duty" w
         12:00–14:00 Calanda-Apotheke · Beispielgasse 1 · Chur (35 Min. entfernt) · 081 000 00 01
         14:00–18:00 Apoteca Oberalp · Via d’Exempel 12 · Disentis (33 Min. entfernt) · 081 000 00 04
         18:00–18:30 Calanda-Apotheke · Beispielgasse 1 · Chur (35 Min. entfernt) · 081 000 00 01
-        18:30–24:00 Apoteca dil Rein · Via d’Exempel 3 · Ilanz · 081 000 00 03 · Notfalldienst
+        18:30–08:00 am Folgetag Apoteca dil Rein · Via d’Exempel 3 · Ilanz · 081 000 00 03 · Notfalldienst
 
         """,
     )
@@ -383,7 +383,7 @@ test "a town with no pharmacy has a guide too" with scenarios {
         08h00–10h00 Aucune pharmacie accessible n’est ouverte.
         10h00–12h00 Calanda-Apotheke · Beispielgasse 1 · Coire (à 9 min) · 081 000 00 01
         12h00–18h30 Aucune pharmacie accessible n’est ouverte.
-        18h30–24h00 Plessur Apotheke & Drogerie · Musterplatz 7 · Coire (à 9 min) · 081 000 00 02 · service de garde
+        18h30–08h00 le lendemain Plessur Apotheke & Drogerie · Musterplatz 7 · Coire (à 9 min) · 081 000 00 02 · service de garde
 
         """,
     )
@@ -420,7 +420,7 @@ test "a guide's tie goes to the door that stays open longest, past midnight too"
           10:00–13:30 Apotheke B · Gasse 2 · Chur · 081 000 00 02
           13:30–18:00 Apotheke A · Gasse 1 · Chur · 081 000 00 01
           18:00–20:00 Apotheke C · Gasse 3 · Chur · 081 000 00 03
-          20:00–24:00 Apotheke D · Gasse 4 · Chur · 081 000 00 04 · Notfalldienst
+          20:00–08:00 am Folgetag Apotheke D · Gasse 4 · Chur · 081 000 00 04 · Notfalldienst
 
           """,
       )
@@ -505,7 +505,7 @@ test "on the year's last date, a tie counts what's left of the night" with scena
         00:00–08:00 Keine erreichbare Apotheke ist offen.
         08:00–18:30 Apotheke A · Gasse 1 · Chur · 081 000 00 01
         18:30–21:00 Apotheke A · Gasse 1 · Chur · 081 000 00 01 · Notfalldienst
-        21:00–24:00 Apotheke B · Gasse 2 · Chur · 081 000 00 02 · Notfalldienst
+        21:00–08:30 am Folgetag Apotheke B · Gasse 2 · Chur · 081 000 00 02 · Notfalldienst
 
         """,
     )

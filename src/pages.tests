@@ -92,7 +92,7 @@ test "dates with the same guide share it, and each stretch leads to a listing" {
     <ul>
     <li><b>00:00–08:00</b> {rein}</li>
     <li><b>08:00–18:30</b> {calanda}</li>
-    <li><b>18:30–24:00</b> {rein}</li>
+    <li><b>18:30–08:00 am Folgetag</b> {rein}</li>
     </ul>
     """)
 }

@@ -187,8 +187,9 @@ def check_town(directory, language, text, town, routes):
 def guide_line(directory, language, town, start, end, destination):
     """What the command has to print for a stretch, and the link that a page adds to it."""
     phrases = language.phrases
+    phrase, end = ("overnight", end - DAY) if end > DAY else ("span", end)
     times = [phrases["time"].format(hour=f"{time // 60:02}", minute=f"{time % 60:02}") for time in (start, end)]
-    span = phrases["span"].format(**{"from": times[0], "to": times[1]})
+    span = phrases[phrase].format(**{"from": times[0], "to": times[1]})
     if not destination:
         return f"{span} {phrases['all_shut']}", []
     pharmacy, minutes, is_duty = destination

@@ -189,6 +189,20 @@ class Directory:
                 return best, minutes, not regular >> minute & 1
         return None
 
+    def morning_after(self, begun_on, pharmacy, day):
+        """The next date's minutes, of all that `begun_on` gives. Nothing begins in the next year."""
+        begun = begun_on(pharmacy, day + timedelta(1)) if day < self.dates[-1] else 0
+        return begun | begun_on(pharmacy, day) >> DAY
+
+    def runs_on(self, routes, day, start, destination):
+        """For how many minutes past midnight a last stretch that begins at `start` goes on."""
+        pharmacy, minutes, is_duty = destination
+        regular = self.morning_after(self.regular_on, pharmacy, day)
+        night = self.morning_after(self.begun_on, pharmacy, day) & (~regular if is_duty else regular) & bits(0, start)
+        for _, nearer in itertools.takewhile(lambda route: route[0] < minutes, routes):
+            night &= ~self.morning_after(self.begun_on, nearer, day)
+        return (night ^ (night + 1)).bit_length() - 1
+
     def guide(self, routes, day):
         """The date's stretches, as (start, end, destination)."""
         stretches = []
@@ -196,5 +210,7 @@ class Directory:
             destination = self.destination(routes, day, start)
             if stretches and stretches[-1][2] == destination:
                 start = stretches.pop()[0]
+            if end == DAY and destination:
+                end += self.runs_on(routes, day, start, destination)
             stretches.append((start, end, destination))
         return stretches
