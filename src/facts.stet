@@ -255,7 +255,7 @@ spec fn Survey.is_open_at(self, pharmacy: Int, day: Int, minute: Int) -> Bool {
 
 // Whether the door is open in this minute, the trip takes as long as it says, and the minute is
 // marked exactly if the door would be shut without its duties.
-spec fn Survey.is_true_of(self, found: Destination, town: Size, day: Day, minute: Int) -> Bool {
+spec fn Survey.is_true_of(self, found: Destination, town: Size, day: Int, minute: Int) -> Bool {
   @is_open_at(found.pharmacy, day, minute)
     and is_quickest(
       found.minutes,
@@ -268,7 +268,7 @@ spec fn Survey.is_true_of(self, found: Destination, town: Size, day: Day, minute
 
 // Whether nobody is sent further than some way to an open door, or nowhere although there's such a
 // way.
-spec fn Survey.is_nearest(self, choice: Destination?, town: Size, day: Day, minute: Int) -> Bool {
+spec fn Survey.is_nearest(self, choice: Destination?, town: Size, day: Int, minute: Int) -> Bool {
   every other, pharmacy in @directory.pharmacies {
     every chain: Chain {
       if @is_open_at(other, day, minute)
@@ -297,12 +297,31 @@ spec fn Survey.is_right(self, choice: Destination?, town: Size, day: Day, minute
       or (@is_true_of(found, town, day, minute) and @wins_ties(found, town, day, minute)))
 }
 
+// Whether what a stretch says is still true in this minute of the next date, and sends nobody
+// further than they need to go. After the last date, a calendar is only open for what's left of
+// that night.
+spec fn Survey.still_holds(self, choice: Destination?, town: Size, day: Day, minute: Int) -> Bool {
+  choice is some(found)
+    and @is_true_of(found, town, day + 1, minute)
+    and @is_nearest(choice, town, day + 1, minute)
+}
+
+// Whether it holds in each minute past midnight, and only ends then if it no longer holds or has
+// lasted 24 hours.
+spec fn Survey.ends_with_its_night(self, stretch: Stretch, town: Size, day: Day) -> Bool {
+  end = stretch.span.end - midnight
+  (every minute in 0..end { @still_holds(stretch.destination, town, day, minute) })
+    and if 0 <= end < stretch.span.start { not @still_holds(stretch.destination, town, day, end) }
+}
+
 spec fn Survey.is_guide(self, stretches: [Stretch], town: Size, day: Day) -> Bool {
-  guide.divide_a_date(stretches) and every stretch in stretches {
-    every minute in stretch.span.start..stretch.span.end {
-      @is_right(stretch.destination, town, day, minute)
-    }
-  }
+  guide.divide_a_date(stretches)
+    and (every stretch in stretches {
+      every minute in stretch.span.start..min(stretch.span.end, midnight) {
+        @is_right(stretch.destination, town, day, minute)
+      }
+    })
+    and every stretch in stretches { @ends_with_its_night(stretch, town, day) }
 }
 
 proof fn best_is_right(
@@ -318,6 +337,19 @@ proof fn best_is_right(
   claim survey.is_right(choice, town, day, minute)
 }
 
+proof fn doors_tell_what_holds(
+  survey: Survey,
+  nearby: Nearby,
+  choice: Destination?,
+  town: Size,
+  day: Day,
+  minute: Int,
+) {
+  require survey.is_measured_from(nearby, town), day + 1 < survey.doors.size, 0 <= minute < midnight
+  claim guide.still_holds(choice, nearby.times, survey.doors[day + 1], minute)
+    == survey.still_holds(choice, town, day, minute)
+}
+
 fn Survey.stretches(self, nearby: Nearby, day: Day) -> List<Stretch> {
   proved require nearby.times.size == @calendars.size
   require day < @year.size()
@@ -330,11 +362,20 @@ fn Survey.stretches(self, nearby: Nearby, day: Day) -> List<Stretch> {
     if @is_measured_from(nearby, town) { @is_guide(found, town, day) }
   } by {
     prove every stretch in found {
-      every minute in stretch.span.start..stretch.span.end {
+      every minute in stretch.span.start..min(stretch.span.end, midnight) {
         @is_right(stretch.destination, town, day, minute)
       }
     } by {
       best_is_right(self, nearby, stretch.destination, town, day, minute)
+    }
+
+    prove every stretch in found { @ends_with_its_night(stretch, town, day) } by {
+      prove every minute in 0..midnight {
+        guide.still_holds(stretch.destination, nearby.times, @doors[day + 1], minute)
+          == @still_holds(stretch.destination, town, day, minute)
+      } by {
+        doors_tell_what_holds(self, nearby, stretch.destination, town, day, minute)
+      }
     }
   }
 

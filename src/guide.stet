@@ -11,15 +11,17 @@ pub data Destination { pharmacy: Size, minutes: Int, is_duty: Bool }
 // midnight.
 pub data Stretch { span: Span, destination: Destination? }
 
-// Whether every minute of a date is in exactly one stretch, they're in order, and each is as long
-// as it can be.
-pub spec fn divide_a_date(stretches: [Stretch]) -> Bool { divide(stretches, midnight) }
+// Whether every minute of a date is in exactly one stretch, they're in order, no two could be
+// joined, and none lasts more than 24 hours.
+pub spec fn divide_a_date(stretches: [Stretch]) -> Bool {
+  divide(stretches, midnight)
+    and every stretch in stretches { stretch.span.end - stretch.span.start <= 24 * 60 }
+}
 
 spec fn divide(stretches: [Stretch], end: Int) -> Bool {
   (every minute in 0..end {
     any stretch in stretches { stretch.span.start <= minute < stretch.span.end }
   })
-    and (every stretch in stretches { stretch.span.end <= end })
     and (every i in 0..stretches.size {
       every j in i + 1..stretches.size { stretches[i].span.end <= stretches[j].span.start }
     })
@@ -63,6 +65,29 @@ pub spec fn is_best(
     }
 }
 
+// Whether it's open in this minute with the same mark, and no nearer one is. Ties don't count.
+pub spec fn still_holds(
+  choice: Destination?,
+  times: [Int?],
+  doors: [Frozen<Door>],
+  minute: Int,
+) -> Bool {
+  choice is some(found)
+    and found.is_truthful(times, doors, minute)
+    and every other in 0..min(times.size, doors.size) {
+      if covers(doors[other].open, minute) and times[other] is some(minutes) {
+        found.minutes <= minutes
+      }
+    }
+}
+
+// Whether a stretch that reaches midnight goes on for just as long as it holds, up to 24 hours.
+pub spec fn Stretch.ends_with_its_night(self, times: [Int?], next_doors: [Frozen<Door>]) -> Bool {
+  end = @span.end - midnight
+  (every minute in 0..end { still_holds(@destination, times, next_doors, minute) })
+    and if 0 <= end < @span.start { not still_holds(@destination, times, next_doors, end) }
+}
+
 // `doors` has each pharmacy's door on the date, and `next_doors` on the date after it.
 pub fn stretches(
   nearby: Nearby,
@@ -71,6 +96,14 @@ pub fn stretches(
 ) -> List<Stretch> {
   proved require doors.size == nearby.times.size and every door in doors { door.is_tidy() }
   proved require next_doors.size == doors.size and every door in next_doors { door.is_tidy() }
+  claim divide_a_date(result)
+  claim every stretch in result {
+    every minute in stretch.span.start..min(stretch.span.end, midnight) {
+      is_best(stretch.destination, nearby.times, doors, minute)
+    }
+  }
+
+  claim every stretch in result { stretch.ends_with_its_night(nearby.times, next_doors) }
 
   var found = until_midnight(nearby, doors)
   edit last = found[found.size - 1]
@@ -87,6 +120,13 @@ pub fn stretches(
 fn night_ends(destination: Destination, nearby: Nearby, next_doors: [Frozen<Door>]) -> Int {
   proved require next_doors.size == nearby.times.size
   proved require every door in next_doors { door.is_tidy() }
+  proved require destination.pharmacy < nearby.times.size
+    and nearby.times[destination.pharmacy] == destination.minutes
+  claim 0 <= result <= midnight
+  claim every minute in 0..result { still_holds(destination, nearby.times, next_doors, minute) }
+  claim if result < midnight {
+    not still_holds(destination, nearby.times, next_doors, result)
+  }
 
   door = next_doors[destination.pharmacy]
   (is_open, open_until) = hours.state_at(door.open, 0)
@@ -94,7 +134,15 @@ fn night_ends(destination: Destination, nearby: Nearby, next_doors: [Frozen<Door
   if not is_open or is_regular == destination.is_duty { return 0 }
 
   var end = min(open_until, marked_until)
-  for route in nearby.routes {
+  for at, route in nearby.routes {
+    invariant 0 <= end <= min(open_until, marked_until)
+    invariant if end < midnight { not still_holds(destination, nearby.times, next_doors, end) }
+    invariant every i in 0..at {
+      every minute in 0..end {
+        not covers(next_doors[nearby.routes[i].pharmacy].open, minute)
+      }
+    }
+
     if route.minutes >= destination.minutes { break }
     if next_doors[route.pharmacy].open.first() is some(opening) { end = min(end, opening.start) }
   }
@@ -104,7 +152,8 @@ fn night_ends(destination: Destination, nearby: Nearby, next_doors: [Frozen<Door
 
 fn until_midnight(nearby: Nearby, doors: [Frozen<Door>]) -> List<Stretch> {
   proved require doors.size == nearby.times.size and every door in doors { door.is_tidy() }
-  claim divide_a_date(result)
+  claim divide(result, midnight) and every stretch in result { stretch.span.end <= midnight }
+  claim result.size > 0 and result[result.size - 1].span.end == midnight
   claim every stretch in result {
     every minute in stretch.span.start..stretch.span.end {
       is_best(stretch.destination, nearby.times, doors, minute)
@@ -114,6 +163,7 @@ fn until_midnight(nearby: Nearby, doors: [Frozen<Door>]) -> List<Stretch> {
   var found = List<Stretch>(), start = 0
   while start < midnight {
     invariant 0 <= start <= midnight and divide(found, start)
+    invariant every stretch in found { stretch.span.end <= start }
     invariant start == if found.size == 0 { 0 } else { found[found.size - 1].span.end }
     invariant every stretch in found {
       every minute in stretch.span.start..stretch.span.end {

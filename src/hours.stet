@@ -88,6 +88,7 @@ pub fn state_at(spans: [Span], minute: Minute) -> (Bool, Int) {
   claim minute < result.1
   claim every later in minute..result.1 { covers(spans, later) == result.0 }
   claim if result.0 { covers(spans, result.1 - 1) and not covers(spans, result.1) }
+  claim if not result.0 { result.1 == midnight or covers(spans, result.1) }
 
   for span in spans {
     if minute < span.start { return (false, span.start) }
