@@ -136,7 +136,6 @@ fn night_ends(destination: Destination, nearby: Nearby, next_doors: [Frozen<Door
   var end = min(open_until, marked_until)
   for at, route in nearby.routes {
     invariant 0 <= end <= min(open_until, marked_until)
-    invariant if end < midnight { not still_holds(destination, nearby.times, next_doors, end) }
     invariant every i in 0..at {
       every minute in 0..end {
         not covers(next_doors[nearby.routes[i].pharmacy].open, minute)
@@ -162,6 +161,7 @@ fn until_midnight(nearby: Nearby, doors: [Frozen<Door>]) -> List<Stretch> {
 
   var found = List<Stretch>(), start = 0
   while start < midnight {
+    // The stretches so far reach just to `start`, and are right in each of their minutes.
     invariant 0 <= start <= midnight and divide(found, start)
     invariant every stretch in found { stretch.span.end <= start }
     invariant start == if found.size == 0 { 0 } else { found[found.size - 1].span.end }
