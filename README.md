@@ -43,7 +43,10 @@ open then, which may be the town's own. The same is on the town's guide page, su
     12:00–14:00 Calanda-Apotheke · Beispielgasse 1 · Chur (35 Min. entfernt) · 081 000 00 01
     14:00–18:00 Apoteca Oberalp · Via d’Exempel 12 · Disentis (33 Min. entfernt) · 081 000 00 04
     18:00–18:30 Calanda-Apotheke · Beispielgasse 1 · Chur (35 Min. entfernt) · 081 000 00 01
-    18:30–24:00 Apoteca dil Rein · Via d’Exempel 3 · Ilanz · 081 000 00 03 · Notfalldienst
+    18:30–08:00 am Folgetag Apoteca dil Rein · Via d’Exempel 3 · Ilanz · 081 000 00 03 · Notfalldienst
+
+The last stretch runs on past midnight until its door shuts, its duty mark changes or a nearer pharmacy
+opens, and lasts 24 hours at most. The next date's guide begins at 00:00 all the same.
 
 The program exits with 1 for a mistake in the input or an unknown town or pharmacy, 2 for a wrong option
 or a file that can't be read, and 3 if the pages can't be written.
@@ -101,12 +104,15 @@ made from:
   then the first in pharmacies.csv. That holds for both suggestions.
 - In a guide, every minute of the date is in exactly one stretch. The stretches are in order, and no two
   in a row have the same pharmacy and mark, or both have none.
-- A stretch's pharmacy is open in each of its minutes, its travel time is the true one, and none that's
-  open then is nearer. It names none only if no open one can be reached.
-- Of those that are equally near, it's the one that stays open longest from that minute without a
-  break, up to the end of the year's last night, and then the first in pharmacies.csv.
+- A stretch's pharmacy is open in each of its minutes, past midnight too, its travel time is the true
+  one, and none that's open then is nearer. It names none only if no open one can be reached.
+- Up to 24:00, of those that are equally near, it's the one that stays open longest from that minute
+  without a break, up to the end of the year's last night, and then the first in pharmacies.csv.
 - A minute is marked as duty exactly if that door would be shut without its duties, also in what's left
   of the night before the year.
+- A date's last stretch goes on past midnight exactly until its door shuts, its mark changes, a nearer
+  pharmacy is open or it has lasted 24 hours. One with no pharmacy ends at 24:00. After 31 December,
+  only what's left of the last night counts as open.
 - A town's guides cover every date, each with the stretches that are worked out for the `guide`
   command. Dates with the same stretches share one guide, and guides are in order of their first dates.
 - All four editions of a town's page and of its guide page are given the same facts, which are that
