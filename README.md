@@ -78,57 +78,66 @@ phrases. The files are UTF-8, with commas or semicolons. Other columns than thes
 
 ## What's proved, checked and tested
 
-**Proved,** from the rows, holidays and journeys as they've been read, up to the facts that a page is
-made from:
+**Proved.** The proofs start from the rows, holidays and journeys as they've been read, and stop before
+anything is put into words. They don't rule out a crash, or that good files are refused.
+
+Hours and schedules:
 - Each date's hours are exactly what the weekly hours, seasons, holidays and duty give, by the rules
-  above and in NOTES.md. So is what's left of the night before the year. Rows that clash are refused.
-- A row whose period lies wholly in the year is refused if that period has none of the days that it
-  names, such as a `holiday` row with no holiday.
-- A condensed schedule expands to exactly those hours, with duty and the minutes past midnight.
+  above and in NOTES.md. So is what's left of the night before the year.
+- No two rows that clash are accepted. Nor is a row whose period lies wholly in the year and has none
+  of the days that it names, such as a `holiday` row with no holiday.
+- A condensed schedule gives back exactly those hours, with duty and the minutes past midnight.
 - "Except … afternoon" only follows hours that end by 19:00, and "except … morning" only hours that
   begin at 06:00 or later, in the usual week and in seasons.
-- A travel time is that of the quickest real chain of journeys, even if some take 0 minutes. A town
-  has no time only if no chain leads there.
+
+Towns:
+- A travel time is that of the quickest chain of journeys, even if some take 0 minutes. A town is out
+  of reach only if no chain leads there. Suggestions and guides give these times, from the reader's
+  town, and leave out any pharmacy that's out of reach.
 - A town lists exactly its own pharmacies, in order, each with its own schedule.
-- A date is among a pharmacy's closed days exactly if its door is shut from 09:00 to 17:00, counting
-  duty and the night before. Every closed day gets the advice for that very date, measured from that
-  town. In a town with no pharmacy, every day does.
-- A pharmacy that's suggested for a closed day is another one, it's open on that date, and its hours
-  and travel time are its true ones.
-- No other open pharmacy that can be reached is nearer than the first suggestion, and there is a
-  suggestion whenever such a one exists.
-- If the first is shut from 09:00 to 17:00, the nearest that's open at some time between them follows
-  it. If there's none, and the first only finishes the night before, the nearest that opens at all
-  follows. In no other case is there a second suggestion.
-- Of those that are equally near, the one with the most open minutes on that date is suggested, and
-  then the first in pharmacies.csv. That holds for both suggestions.
-- In a guide, every minute of the date is in exactly one stretch. The stretches are in order, and no two
-  in a row have the same pharmacy and mark, or both have none.
-- A stretch's pharmacy is open in each of its minutes, past midnight too, its travel time is the true
-  one, and none that's open then is nearer. It names none only if no open one can be reached.
-- Up to 24:00, of those that are equally near, it's the one that stays open longest from that minute
-  without a break, up to the end of the year's last night, and then the first in pharmacies.csv.
-- A minute is marked as duty exactly if that door would be shut without its duties, also in what's left
-  of the night before the year.
-- A date's last stretch goes on past midnight exactly until its door shuts, its mark changes, a nearer
-  pharmacy is open or it has lasted 24 hours. One with no pharmacy ends at 24:00. After 31 December,
-  only what's left of the last night counts as open.
-- A town's guides cover every date, each with the stretches that are worked out for the `guide`
-  command. Dates with the same stretches share one guide, and guides are in order of their first dates.
 - All four editions of a town's page and of its guide page are given the same facts, which are that
   town's.
 
-The proofs are about runs that finish. They don't rule out a crash, or that good files are refused,
-and they stop before any wording.
+Closed days:
+- A date is among a pharmacy's closed days exactly if its door is shut from 09:00 to 17:00, counting
+  duty and the night before. In a town with no pharmacy, every date is a closed day.
+- If another pharmacy is open on a closed day, the nearest such one is suggested first. One open
+  minute is enough, even if it's only the end of the night before.
+- If that one is shut from 09:00 to 17:00, the nearest that's open at some time between them follows
+  it. If there's none, and the first only finishes the night before, the nearest that opens at all
+  follows. In no other case is there a second suggestion.
+- Each suggestion is another pharmacy that's open on that date, and has its true hours from 00:00 to
+  24:00. Of those that are equally near, it's the one with the most open minutes on that date, and then
+  the first in pharmacies.csv.
+
+Guides:
+- Every minute of a date is in exactly one stretch. The stretches are in order, and each differs from
+  the one before in its pharmacy or its duty mark.
+- A stretch's pharmacy is open in each of its minutes, past midnight too, and none that's open then is
+  nearer. A stretch names no pharmacy only if none is open.
+- Up to 24:00, a tie goes to the one that stays open longest from that minute without a break, and then
+  to the first in pharmacies.csv.
+- A minute is marked as duty exactly if that door would be shut without its duties, also in what's left
+  of the night before the year.
+- A date's last stretch goes on past midnight exactly until its door shuts, its mark changes, a nearer
+  pharmacy is open or it has lasted 24 hours. One with no pharmacy ends at 24:00.
+- A town's guide page is given every date, each with the same stretches as the `guide` command. Dates
+  with the same stretches share one guide, and guides are in order of their first dates.
+
+These rules for guides leave out all hours that begin in the next year, even if the files have them. So
+after midnight on 31 December, a nearer pharmacy may be open, or a door may stay open longer than the
+guide says.
 
 **Checked on every run:** each schedule, list of dates and set of hours is read back from its printed
 text in each language. If one comes back different, the build stops and the old pages stay. `guide`
-checks its times in the same way before it prints any.
+checks its times in the same way before it prints any. The text is read with the same phrase table
+that wrote it, so this catches an ambiguous phrase, but not a wrong one, such as "Dienstag" for `mon`.
 
 **Only tested:**
 - Reading the files. That includes what a cell of days or hours means, which pharmacy a row belongs
   to, which holidays a town has, that a time holds for the way back, and that a `holiday` row is
-  accepted if it has a holiday or reaches into another year.
+  accepted if it has a holiday or reaches into another year. It also includes that no row is skipped,
+  so that a bad one stops the run.
 - That a phrase such as "except Thursday afternoon" means to a reader what it means to the proof, and
   that each page prints all of its facts in the right places, the same in all four editions. The
   scripts in test/, which need Python 3, compare the built pages with an independent model.
