@@ -58,3 +58,72 @@ pharmacy 35 minutes away, and B is the town's own.
   swap folders wasn't tried, and no page was seen in a browser.
 - 2,100 towns and 1,800 pharmacies build in 13 s on four cores. With hours given for each date or each
   week that's 18 s, and with a time for every pair of towns 39 s and 1.1 GB.
+
+## 2027-01-07, of commit e861c5a
+
+A second look at the same code, where the review above didn't go. One more bug, which needs builds that
+overlap. No single run gave wrong hours, a wrong suggestion or a wrong guide.
+
+### Bug: an earlier build can put outdated pages over those of a later one
+
+At Switzerland's size a build takes 12 s or more. An editor who corrects a file twice in that time, or
+a script that builds on each save, has two builds waiting for the first. Here `flock` stands in for it:
+
+    cp -r example d
+    opening-hours build d --year 2027 --out site
+    flock site sleep 3 & sleep 0.1
+    opening-hours build d --year 2027 --out site &
+    sleep 2.5
+    sed -i 's/^rein\(.*2027-01-16\)/oberalp\1/' d/duty.csv    # Oberalp takes over a week's duty
+    opening-hours build d --year 2027 --out site
+    wait
+    grep 'Notfalldienst.*11.–16. Januar' site/2027/de/towns/*.html
+
+- **Right:** the duty is on Disentis's page. The last build began after the correction, and succeeded.
+  No rule in NOTES.md says so, but no owner would want a published correction to be undone.
+- **Seen:** in 10 of 20 runs the duty is still on Ilanz's page, so readers go to a shut door for six
+  nights. Both builds exit with 0 and print nothing. With no `flock`, and three builds of
+  test/switzerland.py's directory begun 4 s apart with an edit before each, the last edit was missing
+  from the pages in 6 of 6 runs.
+
+### For the owner to decide
+
+Each was seen, but is documented or could fairly be wanted. The rows are added to the example's files.
+
+1. **A row for one date can turn a season into a long list of dates.** Give `viamala` the `mon-fri`
+   hours 08:00-19:00 from 2027-10-01 to 2028-04-10, and 08:00-12:00 in July and August. That prints
+   "1. Juli bis 31. August: Montag–Freitag 08:00–12:00". Add `viamala,mon-fri,08:00-12:00,2027-12-24,`
+   and it's "1., 2., 5.–9., 12.–16., 19.–23., 26.–30. Juli, 2.–6., 9.–13., 16.–20., 23.–27., 30.,
+   31. August, 24. Dezember: 08:00–12:00". The hours are right, and README.md says that seasons go by
+   rules of thumb, but SPEC.md asks for short phrases.
+2. **Three likely slips are published with no warning,** each read just as README.md says.
+   - A night that's split at midnight, `oberalp,18:30-24:00 00:00-08:00,2027-03-06,`, puts the morning
+     on 6 March. The guide sends readers there a night early, and says that none is open on the 7th.
+   - `viamala,sun,00:00-00:00,,`, meant as closed, sends Thusis there all Sunday, "00:00–24:00".
+   - `viamala,mon-fri,09:00-17:00,2027-09-01,`, meant as "from then on", changes 1 September alone,
+     although it names five weekdays.
+3. **A guide may name a duty while an ordinary door in the same town is open.** With
+   `plessur,08:00-08:00,2027-03-07,`, Chur's guide says to ring Plessur all Sunday, and never names
+   Calanda, which is open 10:00–12:00. That's the tie rule.
+4. **A file that's a link to somewhere outside FOLDER is refused,** as when two years share phrases/.
+   The run exits with 2, says "access is denied", and tells the editor to change package.stet. README.md
+   doesn't mention it.
+5. **The pages can need 5.4 GB, where README.md says about 2 GB,** and twice that during a build. That
+   was 2,100 towns and 1,800 pharmacies, each with its own times, three seasons and 20 nights of duty.
+
+### Also tried, with nothing found
+
+- A disk that can't swap folders, imitated with strace, and one that can. In 2,294 builds, one file
+  operation after another was made to fail or to kill the run. The pages were always all old or all new,
+  or missing just where README.md says so, and the next build always put things right. A sync that
+  takes 400 s doesn't fail a build.
+- 8,000 directories with a damaged file or phrase table, and 8,000 damaged schedules for `expand`. None
+  panicked. Where a build succeeded, a schedule expanded alike in two languages.
+- Lone CRs and an unclosed quote (both refused), line numbers after blank lines and cells of several
+  lines, and apostrophes and control characters in names. `--out` with `..`, quotes, a line break or
+  bytes that aren't UTF-8. A full or closed standard output exits with 101, and says why.
+- The owner's 28 cases. All pass, but for the four old ones that the ticket replaces.
+- Switzerland's size with no duty takes 31 s, as in 5 above 37 s, and with five years of rows for each
+  date 61 s and 2.6 GB of memory. Only unlikely files took minutes: all pharmacies in five towns (140 s),
+  and each with different hours on every date (294 s).
+- Still not tried: a page in a browser, since none is installed.
