@@ -1,7 +1,7 @@
 // These tests run the real main on a simulated machine, with the example in the folder "in".
 import server/scenarios {
-  CommandResult, check_all_or_nothing, check_concurrent, main_host, read_file, remove_file,
-  run_command, write_file,
+  CommandResult, HostProcess, check_all_or_nothing, check_concurrent, main_host, read_file,
+  remove_file, run_command, start_command, wait, write_file,
 }
 import ./fixtures { day_of, example, example_file, phrases_of, this_year }
 import ./year { Day }
@@ -212,6 +212,33 @@ test "two builds at once act as if one ran after the other" with scenarios {
   set_time_limit(120s)
   with_two_sources(() => {
     check_concurrent("build old --year 2027 --out site", "build new --year 2027 --out site")
+  })
+}
+
+// Begins a build while the output is busy. Waiting builds aren't served in order, so it's held back
+// until it's given `:cont`, and others can overtake it.
+fn start_waiting_build() -> HostProcess {
+  main_host().run_function(() => {
+    _lock = io.lock("site/") catch _ { panic("the site has been built") }
+    waiting = start_command(build_command)
+    wait(2s)
+    waiting.signal(:stop)
+    waiting
+  })
+}
+
+test "a build that had to wait doesn't undo a later one's correction" with scenarios {
+  with_example(() => {
+    expect run_command(build_command) == CommandResult {}
+    earlier = start_waiting_build()
+    change_source("duty.csv", "rein,18:30-08:00,2027-01-11", "oberalp,18:30-08:00,2027-01-11")
+    expect run_command(build_command) == CommandResult {}
+    earlier.signal(:cont)
+    expect earlier.wait_for_exit(1m) == 0
+
+    duty = "Notfalldienst 18:30–08:00 am Folgetag: 11.–16. Januar"
+    expect read_file("site/2027/de/towns/disentis.html")?.contains(duty) == true
+    expect read_file("site/2027/de/towns/ilanz.html")?.contains(duty) == false
   })
 }
 
