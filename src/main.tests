@@ -1,4 +1,5 @@
 // These tests run the real main on a simulated machine, with the example in the folder "in".
+import sim
 import server/scenarios {
   CommandResult, HostProcess, check_all_or_nothing, check_concurrent, main_host, read_file,
   remove_file, run_command, start_command, wait, write_file,
@@ -239,6 +240,93 @@ test "a build that had to wait doesn't undo a later one's correction" with scena
     duty = "Notfalldienst 18:30–08:00 am Folgetag: 11.–16. Januar"
     expect read_file("site/2027/de/towns/disentis.html")?.contains(duty) == true
     expect read_file("site/2027/de/towns/ilanz.html")?.contains(duty) == false
+  })
+}
+
+// An edit to each of the small source's files, which shows on its pages.
+fn correct(name: Str) {
+  (before, after) = match name {
+    "towns.csv" => ("Chur", "Churwalden")
+    "pharmacies.csv" => (",A,", ",B,")
+    "hours.csv" => ("08:00", "07:30")
+    "holidays.csv" => ("08-01", "08-02")
+    "duty.csv" => ("to\n", "to\na,18:30-08:00,2027-01-11,\n")
+    "travel.csv" => ("juf,9", "juf,10")
+    else => (`{hour}`, `{hour}'`)
+  }
+
+  so_far = read_file("in/{name}") else panic("the source has that file")
+  expect so_far.contains(before)
+  write_file("in/{name}", so_far.replace(before, after))
+}
+
+fn with_a_source_to_correct(scene: fn()) {
+  with_rows(["a,mon-sat,08:00-18:30,,", "a,sun holiday,09:00-12:00,,"], () => {
+    add_rows("holidays.csv", ["2027-08-01,CH"])
+    add_rows("towns.csv", ["juf,GR,Juf,,,,"])
+    add_rows("travel.csv", ["chur,juf,9"])
+    scene()
+  })
+}
+
+fn files_in(folder: Str) -> Map<Text, List<u8>> {
+  main_host().edit_disk(disk => {
+    Map.of_pairs(disk.files.filter_map((path, contents) => {
+      (copy try path.strip_prefix(folder), copy contents)
+    }))
+  })
+}
+
+// The pages have to be just what a build on its own makes of the files as they are now.
+fn expect_current_pages() {
+  expect run_command("build in --year 2027 --out fresh") == CommandResult {}
+  expect not files_in("fresh/").is_empty() and files_in("site/") == files_in("fresh/")
+}
+
+test "builds that were overtaken leave pages with each correction, in any file" with scenarios {
+  set_time_limit(120s)
+  with_a_source_to_correct(() => {
+    expect run_command(build_command) == CommandResult {}
+    outdated = files_in("site/")
+    first = start_waiting_build()
+    correct(each(example.map(file => copy file.0)))
+    second = start_waiting_build()
+    expect run_command(build_command) == CommandResult {}
+    published = files_in("site/")
+    expect published != outdated
+
+    for waiting in [second, first] {
+      waiting.signal(:cont)
+      expect waiting.wait_for_exit(1m) == 0
+      expect files_in("site/") == published
+    }
+
+    expect_current_pages()
+  })
+}
+
+// A build makes fewer file operations than this. The test checks that.
+const most_operations = 500
+
+test "wherever a build has got to, a correction and a second build leave its pages" with scenarios {
+  set_time_limit(240s)
+  with_a_source_to_correct(() => {
+    operation = each(1..=most_operations)
+    (earlier, later) = sim.pause_at_file_operation(
+      operation,
+      5s,  // The second build takes far less, unless it has to wait for the first.
+      () => run_command(build_command),
+      _ => {
+        correct("towns.csv")
+        run_command(build_command)
+      },
+    )
+
+    expect earlier == CommandResult {}
+    if later is some(result) {
+      expect result == CommandResult {} and operation < most_operations
+      expect_current_pages()
+    }
   })
 }
 
