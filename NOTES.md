@@ -25,6 +25,7 @@ name. So the stretch reads "18:30–08:00 am Folgetag", and it ends at 24:00 if 
    none only if no open one can be reached.
 10. The four guide pages and the `guide` command state the same facts.
 11. Running on past midnight never changes the pharmacy or the mark of a minute from 00:00 to 24:00.
+12. A correction that has been published is never undone by a build that began before it.
 
 ## Other rules
 - Hours are by the clock on the wall, so the two nights on which the clocks change are like any other.
@@ -75,6 +76,8 @@ name. So the stretch reads "18:30–08:00 am Folgetag", and it ends at 24:00 if 
 - Journeys chain, and the quickest chain counts, even where a slower direct one is given. A time holds
   for the way back too, unless that has its own.
 - A pharmacy that no chain of journeys leads to is never suggested.
+- Builds for the same output take turns, in no set order, and each waits as long as it has to. It
+  publishes the files as they are when its turn comes, or stops if they have a mistake by then.
 - On a disk that can't swap two folders in one step, a build leaves no pages for a moment. If it
   fails just then, it puts the old ones back. If it's killed or can't do that, the next build does so
   before it writes anything.

@@ -48,6 +48,33 @@ fn read_source(folder: Path, name: Str) -> Text {
   io.read_text(path) catch e { fail Failure.cant_read("{e.unquoted()}") }
 }
 
+// All that a build is made from. `files` has the text of each file that was read for it, by name.
+type Source { survey: Survey, editions: List<Edition>, files: Map<Text, Text> }
+
+fn Source.load(folder: Path, year: Year) -> Source {
+  var files = Map<Text, Text>(), editions = List<Edition>()
+  directory = Directory.load(year, name => {
+    files[name] = read_source(folder, name)
+    files[name]
+  })
+
+  for language in Language.all {
+    text = read_source(folder, language.file())
+    editions.push(Edition { phrases: Phrases.parse(language, text), year })
+    files[language.file()] = text
+  }
+
+  Source { survey: Survey.new(directory, year), editions, files }
+}
+
+fn Source.is_current(self, folder: Path) -> Bool {
+  for name, text in @files {
+    if read_source(folder, name) != text { return false }
+  }
+
+  true
+}
+
 fn load_edition(folder: Path, language: Language, year: Year) -> Edition {
   Edition { phrases: Phrases.parse(language, read_source(folder, language.file())), year }
 }
@@ -61,9 +88,7 @@ fn warn(message: Str) {
 }
 
 fn build(folder: Path, out: Path, year: Year) {
-  survey = Survey.new(Directory.load(year, name => read_source(folder, name)), year)
-  var editions = List<Edition>()
-  for language in Language.all { editions.push(load_edition(folder, language, year)) }
+  var source = Source.load(folder, year)  // A mistake stops it before it waits or makes a folder.
 
   name = "{year.number}"
   var stranded = List<Text>()
@@ -74,12 +99,16 @@ fn build(folder: Path, out: Path, year: Year) {
       }
     }
 
-    publish.replace(out, name, add => stranded = pages.write_site(survey, editions, add))
+    publish.replace(out, name, add => {
+      // Until now, another build could overtake this one and publish a correction.
+      if not source.is_current(folder) { source = Source.load(folder, year) }
+      stranded = pages.write_site(source.survey, source.editions, add)
+    })
   } catch io.Error(e) {
     fail Failure.cant_write("{e.unquoted()}")
   }
 
-  if not survey.has_holidays() { warn("no pharmacy has a holiday in {name}") }
+  if not source.survey.has_holidays() { warn("no pharmacy has a holiday in {name}") }
   for town in stranded {
     warn("on some dates, no open pharmacy can be reached from {town}")
   }

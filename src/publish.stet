@@ -13,7 +13,8 @@ pub data NotOurs { folder: Text }
 // disk that can't swap folders.
 pub fn folder_names(name: Str) -> [Text; 3] { [copy name, ".{name}.draft", ".{name}.old"] }
 
-// `fill` is given a function that saves one file of the site.
+// `fill` is given a function that saves one file of the site. Builds take turns, in no set order,
+// and no other can publish between the call of `fill` and the end of this one.
 pub fn replace<E>(out: Path, name: Str, fill: fn(fn(Str, [u8]) fails io.Error) fails E | io.Error) {
   folder = io.Folder.open_or_create(out)
   _lock = folder.lock()
