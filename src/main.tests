@@ -1,4 +1,5 @@
 // These tests run the real main on a simulated machine, with the example in the folder "in".
+import file_details
 import sim
 import server/scenarios {
   CommandResult, HostProcess, check_all_or_nothing, check_concurrent, main_host, read_file,
@@ -155,6 +156,39 @@ test "a build never removes the files that it's made from, even among old pages"
       exit_code: 3,
       stderr: "opening-hours: FOLDER is inside the folder that a build replaces\n",
     }
+  })
+}
+
+// Moves a file or a folder to `place`, and leaves a link. Both are below "in".
+fn move_and_link(name: Str, place: Str) {
+  main_host().run_function(() => {
+    {
+      folder = io.Folder.open_to_edit("in")
+      folder.make_folders(place.cut_last('/').0)
+      folder.rename_new(name, place)
+      up = "../".repeat(name.count("/"))
+      file_details.make_symlink_below(folder, name, up + place)
+    } catch e {
+      panic("the link can be made: {e}")
+    }
+  })
+}
+
+const build_inside = "build in --year 2027 --out in/site"
+
+fn lies_in(name: Str, replaced: Str) -> CommandResult {
+  message = "in/{name} lies in in/site/{replaced}, which a build replaces or removes"
+  CommandResult { exit_code: 3, stderr: "opening-hours: {message}\n" }
+}
+
+test "a rota or phrases that were moved among the pages, and linked, are kept" with scenarios {
+  with_example(() => {
+    (moved, name) = each(("duty.csv", "duty.csv"), ("phrases", "phrases/de.csv"))
+    expect run_command(build_inside) == CommandResult {}
+    move_and_link(moved, "site/2027/{moved}")
+    result = run_command(build_inside)
+    expect read_file("in/site/2027/{name}") == example_file(name)
+    expect result == lies_in(name, "2027")
   })
 }
 
