@@ -192,6 +192,50 @@ test "a rota or phrases that were moved among the pages, and linked, are kept" w
   })
 }
 
+type Route = own_link | two_links | linked_folder
+
+// Moves one of the editor's files into this folder below "in", so that it's still found.
+fn move_to(folder: Str, name: Str, route: Route) {
+  match route {
+    :own_link => move_and_link(name, "{folder}/file")
+    :two_links => {
+      move_and_link(name, "kept/file")
+      move_and_link("kept/file", "{folder}/file")
+    }
+    :linked_folder => {
+      move_and_link(name, "kept/file")
+      move_and_link("kept", "{folder}/kept")
+    }
+  }
+}
+
+test "a build stops and changes nothing if it would remove a file that it reads" with scenarios {
+  set_time_limit(120s)
+  with_rows(["a,daily,08:00-18:30,,"], () => {
+    name = each(example.map(file => copy file.0))
+    replaced = each("2027", ".2027.draft", ".2027.old")
+    write_file("in/site/{replaced}/.opening-hours", "")
+    move_to("site/{replaced}" + each("", "/de/towns"), name, each(Route.all))
+
+    before = files_in("")
+    expect run_command(build_inside) == lies_in(name, replaced)
+    expect files_in("") == before
+  })
+}
+
+test "a build follows a link to any other place in FOLDER, and keeps the file" with scenarios {
+  with_rows(["a,daily,08:00-18:30,,"], () => {
+    name = each("duty.csv", "phrases/rm.csv")
+    contents = read_file("in/{name}")
+    folder = each("other", "2027", "site", "site/2026", "site/20270", "site/.2027.older")
+    move_to(folder, name, each(Route.all))
+
+    for _ in 0..2 { expect run_command(build_inside) == CommandResult {} }
+    expect files_in("in/{folder}/")
+      .any((path, kept) => path.ends_with("file") and kept.utf8() == contents)
+  })
+}
+
 test "a year without holidays gets a warning" with scenarios {
   with_example(() => {
     expect run_command("build in --year 2028 --out site")
