@@ -17,8 +17,9 @@ name. So the stretch reads "18:30–08:00 am Folgetag", and it ends at 24:00 if 
 5. A date is listed among a pharmacy's closed days exactly if its door is shut from 09:00 to 17:00,
    however the editor wrote the hours. Each has an alternative, or says that no other can be reached.
 6. A run that fails or is cut short never leaves a mix of old and new pages.
-7. A build never removes or moves the files that it's made from, or those in a folder that no build
-   made.
+7. A build never removes or moves a file that it's made from, however that file is reached. Nor does
+   it replace a folder that no build made. But anything else that's put among a year's pages, even in
+   a folder of its own, is removed by the next build.
 8. No printed "afternoon" takes away a minute after 19:00, and no "morning" one before 06:00.
 9. In a date's guide, every minute from 00:00 to 24:00 is in exactly one stretch. A stretch's pharmacy
    is open in each of its minutes, past midnight too, and none that's open then is nearer. It names
@@ -78,6 +79,9 @@ name. So the stretch reads "18:30–08:00 am Folgetag", and it ends at 24:00 if 
 - A pharmacy that no chain of journeys leads to is never suggested.
 - Builds for the same output take turns, in no set order, and each waits as long as it has to. It
   publishes the files as they are when its turn comes, or stops if they have a mistake by then.
+- Only where a file really lies can stop a build. A link among the pages is removed like anything else,
+  even if a file is reached through it. A link that leaves FOLDER isn't read at all, so it exits with 2
+  wherever it leads.
 - On a disk that can't swap two folders in one step, a build leaves no pages for a moment. If it
   fails just then, it puts the old ones back. If it's killed or can't do that, the next build does so
   before it writes anything.

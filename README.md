@@ -12,8 +12,11 @@ guide, which says where to go at any hour of any date.
     tmp/opening-hours build example --year 2027 --out tmp/site
 
 Open tmp/site/2027/index.html. Each build replaces that year's whole folder, so keep nothing else in it.
-It also uses and removes .2027.draft and .2027.old beside that folder. It stops if one of the three
-holds the editor's files, or isn't empty and wasn't made by a build.
+It also uses and removes .2027.draft and .2027.old beside that folder. It exits with 3 and changes
+nothing if one of the three holds a file that it reads, even through a link, or isn't empty and wasn't
+made by a build. Builds for the same output take turns, and the pages that are left show every edit
+that was saved before any successful one began.
+
 2,100 towns and 1,800 pharmacies take about twelve seconds on four cores. With varied hours and duty,
 their pages take about 2 GB, and a build needs room for the old ones beside the new.
 
@@ -145,7 +148,9 @@ that wrote it, so this catches an ambiguous phrase, but not a wrong one, such as
   stretch rightly and alike, and that each date in the calendar leads to its guide. The same scripts
   check those. The calendar's style is made to fit a phone, but no test lays it out in a browser.
 - That a week has no shorter split into clauses. Seasons are chosen by rules of thumb.
-- That a build leaves alone the editor's files, and any folder that no build made.
+- That a build leaves alone the files that it reads, also through links, and replaces no folder that
+  it didn't make.
+- That builds which overlap all succeed, and that none undoes a correction.
 - That a failed or interrupted build leaves all the old pages or all the new ones. This is tested on
   simulated disks, including ones that can't swap two folders. There, a build that's killed at the
   wrong moment leaves no pages until the next one puts the old ones back.

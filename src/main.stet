@@ -8,7 +8,7 @@ import ./facts { Survey }
 import ./hours
 import ./pages
 import ./phrases { Language, Phrases }
-import ./publish { NotOurs }
+import ./publish { HoldsSource, NotOurs }
 import ./reading { Unreadable }
 import ./schedule
 import ./sheet { Mistake }
@@ -43,8 +43,12 @@ Visit is cli.Cli { date as "--date DATE", language as "--language" }
 
 type Failure = mistake(Text) | cant_read(Text) | cant_write(Text)
 
+fn source_path(folder: Path, name: Str) -> Path {
+  folder.inside(name) else fail Failure.cant_read("FOLDER is empty")
+}
+
 fn read_source(folder: Path, name: Str) -> Text {
-  path = folder.inside(name) else fail Failure.cant_read("FOLDER is empty")
+  path = source_path(folder, name)
   io.read_text(path) catch e { fail Failure.cant_read("{e.unquoted()}") }
 }
 
@@ -91,20 +95,13 @@ fn build(folder: Path, out: Path, year: Year) {
   var source = Source.load(folder, year)  // A mistake stops it before it waits or makes a folder.
 
   name = "{year.number}"
+  paths = source.files.keys().map(file => source_path(folder, file))
   var stranded = List<Text>()
-  {
-    for replaced in publish.folder_names(name) {
-      if io.is_within(folder, "{out}/{replaced}") {
-        fail Failure.cant_write("FOLDER is inside the folder that a build replaces")
-      }
-    }
-
-    publish.replace(out, name, add => {
-      // Until now, another build could overtake this one and publish a correction.
-      if not source.is_current(folder) { source = Source.load(folder, year) }
-      stranded = pages.write_site(source.survey, source.editions, add)
-    })
-  } catch io.Error(e) {
+  publish.replace(out, name, paths, add => {
+    // Until now, another build could overtake this one and publish a correction.
+    if not source.is_current(folder) { source = Source.load(folder, year) }
+    stranded = pages.write_site(source.survey, source.editions, add)
+  }) catch io.Error(e) {
     fail Failure.cant_write("{e.unquoted()}")
   }
 
@@ -184,6 +181,8 @@ fn main() -> u8 {
       Failure(:mistake(message)) => report(1, message)
       Failure(:cant_read(message)) => report(2, message)
       Failure(:cant_write(message)) => report(3, message)
+      HoldsSource(found) =>
+        report(3, "{found.file} lies in {found.folder}, which a build replaces or removes")
       NotOurs(found) =>
         report(3, "{found.folder} wasn't made by this program, so it won't be replaced")
     }

@@ -154,7 +154,7 @@ test "a build never removes the files that it's made from, even among old pages"
     for (name, _) in example { expect read_file("{folder}/{name}") == example_file(name) }
     expect result == CommandResult {
       exit_code: 3,
-      stderr: "opening-hours: FOLDER is inside the folder that a build replaces\n",
+      stderr: "opening-hours: {folder}/towns.csv lies in {pages}, which a build replaces or removes\n",
     }
   })
 }

@@ -8,16 +8,24 @@ import io
 const marker = ".opening-hours"
 
 pub data NotOurs { folder: Text }
+pub data HoldsSource { folder: Text, file: Text }
 
 // All that a build may replace or remove: the pages, their draft, and where the old pages wait on a
 // disk that can't swap folders.
-pub fn folder_names(name: Str) -> [Text; 3] { [copy name, ".{name}.draft", ".{name}.old"] }
+fn folder_names(name: Str) -> [Text; 3] { [copy name, ".{name}.draft", ".{name}.old"] }
 
-// `fill` is given a function that saves one file of the site. Builds take turns, in no set order,
-// and no other can publish between the call of `fill` and the end of this one.
-pub fn replace<E>(out: Path, name: Str, fill: fn(fn(Str, [u8]) fails io.Error) fails E | io.Error) {
+// `sources` are the files that the site is made from, and `fill` is given a function that saves one
+// file of it. Builds take turns, in no set order, and no other can publish between the call of
+// `fill` and the end of this one.
+pub fn replace<E>(
+  out: Path,
+  name: Str,
+  sources: [Path],
+  fill: fn(fn(Str, [u8]) fails io.Error) fails E | io.Error,
+) {
   folder = io.Folder.open_or_create(out)
   _lock = folder.lock()
+  check_sources(out, name, sources)
   names = folder_names(name)
   for used in names {
     if is_foreign(folder, used) { fail NotOurs { folder: folder.name_of(used) } }
@@ -27,7 +35,10 @@ pub fn replace<E>(out: Path, name: Str, fill: fn(fn(Str, [u8]) fails io.Error) f
   put_back(folder, aside, name)
   has_old = folder.exists(name)
   clear_up(folder, draft, aside)  // A run that was killed may have left either.
-  write_draft(folder, draft, fill) catch e {
+  {
+    write_draft(folder, draft, fill)
+    check_sources(out, name, sources)  // The editor may have moved one in the meantime.
+  } catch e {
     try_to_clear_up(folder, draft, aside)
     fail e
   }
@@ -46,6 +57,19 @@ pub fn replace<E>(out: Path, name: Str, fill: fn(fn(Str, [u8]) fails io.Error) f
   }
 
   try_to_clear_up(folder, draft, aside)
+}
+
+// Fails if one of the sources really lies in a folder that's replaced, through whatever links.
+fn check_sources(out: Path, name: Str, sources: [Path]) {
+  for used in folder_names(name) {
+    folder: Path = "{out}/{used}"
+    if not io.exists(folder) { continue }
+    for file in sources {
+      if io.is_within(file, folder) {
+        fail HoldsSource { folder: folder.display(), file: file.display() }
+      }
+    }
+  }
 }
 
 fn is_foreign(folder: io.Folder, name: Str) -> Bool {

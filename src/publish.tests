@@ -1,3 +1,4 @@
+import file_details
 import system { FakeDisk }
 
 with Fs, Disk, FileInfo, FileControl = FakeDisk.new()
@@ -9,7 +10,7 @@ type DiskKind = ordinary | no_swaps | network
 fn pages_of(build: Str) -> List<Text> { ["de/both.html", "rm/{build}.html"] }
 
 fn publish(build: Str) {
-  replace("site", "2027", add => for page in pages_of(build) { add(page, build) })
+  replace("site", "2027", [], add => for page in pages_of(build) { add(page, build) })
 }
 
 fn did_publish(build: Str) -> Bool {
@@ -20,7 +21,7 @@ fn did_publish(build: Str) -> Bool {
 type BadPhrase {}
 
 fn publish_with_a_mistake() {
-  replace("site", "2027", add => {
+  replace("site", "2027", [], add => {
     add("de/both.html", "wrong")
     fail BadPhrase {}
   })
@@ -147,4 +148,26 @@ test "a file that no build made is never removed or moved, whatever its folder i
   before = copy Fs.files
   expect publish("new") fails NotOurs { folder: "site/{name}" }
   expect Fs.files == before
+}
+
+test "a source that's moved among the old pages while the new ones are written is kept" {
+  start_with_old_pages(each(DiskKind.all))
+  io.save("duty.csv", "mine")
+  expect replace("site", "2027", ["duty.csv"], add => {
+    add("de/both.html", "new")
+    io.rename("duty.csv", "site/2027/duty.csv")
+    file_details.make_symlink("site/2027/duty.csv", "duty.csv")
+  }) fails HoldsSource { folder: "site/2027", file: "duty.csv" }
+
+  expect io.read_text("duty.csv") == "mine"
+  expect io.read_text("site/2027/de/both.html") == "old"
+  expect io.list_names("site") == ["2027"]
+}
+
+test "a source is found on a disk that ignores case, however its link is spelled" {
+  Fs.ignores_case = true
+  start_with_old_pages(:ordinary)
+  io.save("site/2027/duty.csv", "mine")
+  file_details.make_symlink("Site/2027/duty.csv", "duty.csv")
+  expect replace("site", "2027", ["duty.csv"], _ => {}) fails HoldsSource { .. }
 }
