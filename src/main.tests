@@ -512,6 +512,60 @@ test "a holiday row is accepted if it has a holiday, or reaches into another yea
   })
 }
 
+fn refused_at(file: Str, line: Int, cell: Str, expected: Str) -> CommandResult {
+  message = "{file}, line {line}: hours is \"{cell}\", but has to be {expected}"
+  CommandResult { exit_code: 1, stderr: "opening-hours: {message}\n" }
+}
+
+const night_advice =
+  "written with a night as one opening, like 18:30-08:00, or else the morning first"
+
+test "a Sunday from 00:00 to 00:00 is refused" with scenarios {
+  with_rows(["a,mon-sat,08:00-18:30,,", "a,sun,00:00-00:00,,"], () => {
+    expect run_command(each(guide_command, show_command, build_command))
+      == refused_at("hours.csv", 3, "00:00-00:00", "00:00-24:00 for the whole day, or closed")
+  })
+}
+
+test "a duty that's split at midnight is refused" with scenarios {
+  night = "18:30-24:00 00:00-08:00"
+  duties = ["a,18:30-08:00,2027-03-05,", "a,18:30-08:00,2027-03-12,", "a,{night},2027-03-06,"]
+  with_nights(["a,mon-sat,08:00-18:30,,"], duties, () => {
+    expect run_command(each(guide_command, show_command, build_command))
+      == refused_at("duty.csv", 4, night, night_advice)
+  })
+}
+
+test "a split night is refused even with another opening between its halves" with scenarios {
+  open = "20:00-00:00 10:00-12:00 00:00-02:00"
+  with_rows(["a,mon-sat,08:00-18:30,,", "a,sun,{open},,"], () => {
+    expect run_command(show_command) == refused_at("hours.csv", 3, open, night_advice)
+  })
+}
+
+test "hours that touch midnight are read if they can only mean one thing" with scenarios {
+  rows = ["a,mon-sat,08:00-18:30,,", "a,sun,10:00-12:00 20:00-00:00,,"]
+  duties = [
+    "a,00:00-08:00 18:30-24:00,2027-03-07,",
+    "a,00:00-24:00,2027-03-14,",
+    "a,08:00-08:00,2027-03-21,",
+  ]
+  with_nights(rows, duties, () => {
+    expect_guide(
+      "chur --date 2027-03-07 --language de",
+      """
+        00:00–08:00 Apotheke A · Gasse 1 · Chur · 081 000 00 01 · Notfalldienst
+        08:00–10:00 Keine erreichbare Apotheke ist offen.
+        10:00–12:00 Apotheke A · Gasse 1 · Chur · 081 000 00 01
+        12:00–18:30 Keine erreichbare Apotheke ist offen.
+        18:30–20:00 Apotheke A · Gasse 1 · Chur · 081 000 00 01 · Notfalldienst
+        20:00–24:00 Apotheke A · Gasse 1 · Chur · 081 000 00 01
+
+        """,
+    )
+  })
+}
+
 // What `show` prints in German for these rows of hours.csv.
 fn expect_shown(rows: [Str], lines: [Str]) {
   with_rows(rows, () => {
