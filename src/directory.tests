@@ -109,3 +109,61 @@ test "a holiday row is refused just if it lies in the year, and its town has no 
       ""
     }
 }
+
+// What a cell of hours.csv or duty.csv is read as, or why it's refused.
+type Reading = read_as(Hours) | refused(Text)
+
+fn read_cell(file: Str, cell: Str) -> Reading {
+  directory = Directory.load(this_year, name => match name {
+    "hours.csv" if file == name => "pharmacy,days,hours,from,to\nrein,sun,{cell},,\n"
+    "duty.csv" if file == name => "pharmacy,hours,from,to\nrein,{cell},2027-03-06,\n"
+    "towns.csv" | "pharmacies.csv" => example_file(name)
+    else => copy example_file(name).lines()[0]
+  }) catch e {
+    expect e.file == file and e.line == 2
+    return :refused(e.message.trim_prefix("hours is \"{cell}\", but has to be "))
+  }
+
+  rein = directory.pharmacies[2].timetable
+  :read_as(if file == "duty.csv" { rein.duties[0].hours } else { rein.rows[0].hours })
+}
+
+// Times are whole hours here.
+type Opening { from: Int, to: Int }
+
+fn Opening.has(self, hour: Int) -> Bool {
+  if @to > @from { @from <= hour < @to } else { @from <= hour < 24 + @to }
+}
+
+test "a cell of up to three openings is refused just if midnight gives it two meanings" {
+  file = each("hours.csv", "duty.csv")
+  digits = each(1, 2)
+  var openings = List<Opening>()
+  for _ in 0..each(1..=3) {
+    openings.push(Opening { from: each(0, 8, 18), to: each(0, 8, 18, 24) })
+  }
+
+  cell =
+    openings.map(one => "{one.from.zero_pad(digits)}:00-{one.to.zero_pad(digits)}:00").join(" ")
+
+  var is_split = false
+  for at, earlier in openings {
+    if earlier.to is 0 | 24 and openings[at + 1..].any(later => later.from == 0) { is_split = true }
+  }
+
+  reading = read_cell(file, cell)
+  if openings.has(Opening { from: 0, to: 0 }) {
+    closed = if file == "hours.csv" { ", or closed" } else { "" }
+    expect reading == :refused("00:00-24:00 for the whole day{closed}")
+  } else if is_split {
+    expect reading == :refused(
+      "written with a night as one opening, like 18:30-08:00, or else the morning first"
+    )
+  } else {
+    :read_as(open) = reading else panic("{cell} has only one meaning")
+    for hour in 0..48 {
+      expect open.any(span => span.start <= 60 * hour < span.end)
+        == openings.any(one => one.has(hour))
+    }
+  }
+}
