@@ -70,7 +70,12 @@ phrases. The files are UTF-8, with commas or semicolons. Other columns than thes
 | phrases/de.csv, fr.csv, it.csv, rm.csv | phrase, text | Each needs all of the example's phrases, with each `{placeholder}` once, in any order. |
 
 - **Hours** are `closed`, or like `08:00-12:00 13:30-18:30`. An end that isn't after its start is on
-  the next day, as in `18:30-08:00` and `08:00-08:00`.
+  the next day, as in `18:30-08:00` and `08:00-08:00`. Two forms could be read two ways, so they're
+  refused, in hours and duty alike:
+  - An opening from 00:00 to 00:00. Write `00:00-24:00` for the whole day, or in hours.csv `closed`.
+  - A cell in which an opening that ends at midnight, as 24:00 or 00:00, comes anywhere before one that
+    begins at 00:00. Write a night as one opening, `18:30-08:00`, or if both are on the same day, put
+    the morning first: `00:00-08:00 18:30-24:00`.
 - **Days** are like `mon-wed fri`, `sun holiday` or `daily`, which includes holidays. A holiday doesn't
   get its weekday's hours, and a day that no row names is closed. `holiday` means the town's dates in
   holidays.csv, so to close on any other date, write `daily`.
@@ -137,10 +142,10 @@ checks its times in the same way before it prints any. The text is read with the
 that wrote it, so this catches an ambiguous phrase, but not a wrong one, such as "Dienstag" for `mon`.
 
 **Only tested:**
-- Reading the files. That includes what a cell of days or hours means, which pharmacy a row belongs
-  to, which holidays a town has, that a time holds for the way back, and that a `holiday` row is
-  accepted if it has a holiday or reaches into another year. It also includes that no row is skipped,
-  so that a bad one stops the run.
+- Reading the files. That includes what a cell of days or hours means, which hours are refused, which
+  pharmacy a row belongs to, which holidays a town has, that a time holds for the way back, and that a
+  `holiday` row is accepted if it has a holiday or reaches into another year. It also includes that no
+  row is skipped, so that a bad one stops the run.
 - That a phrase such as "except Thursday afternoon" means to a reader what it means to the proof, and
   that each page prints all of its facts in the right places, the same in all four editions. The
   scripts in test/, which need Python 3, compare the built pages with an independent model.

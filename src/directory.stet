@@ -134,7 +134,7 @@ fn add_hours(edit pharmacies: List<Pharmacy>, text: Str, ids: Ids, year: Year) {
       period: if is_dated { read_period(row) } else { none },
       days: Days.parse(row.get("days"))
         else fail row.invalid("days", "like mon-wed fri, holiday or daily"),
-      hours: read_hours(row),
+      hours: read_hours(row, may_be_closed: true),
     }
 
     edit so_far = pharmacies[at].timetable
@@ -157,7 +157,7 @@ fn add_hours(edit pharmacies: List<Pharmacy>, text: Str, ids: Ids, year: Year) {
 
 fn add_duty(edit pharmacies: List<Pharmacy>, text: Str, ids: Ids) {
   for row in sheet.rows("duty.csv", text, ["pharmacy", "hours", "from", "to"]) {
-    duty = Duty { period: read_period(row), hours: read_hours(row) }
+    duty = Duty { period: read_period(row), hours: read_hours(row, may_be_closed: false) }
     if duty.hours.is_empty() {
       fail row.invalid("hours", "the hours of a duty, like 18:30-08:00")
     }
@@ -190,9 +190,16 @@ fn read_links(text: Str, town_ids: Ids) -> List<Link> {
 
 fn read_minutes(text: Str) -> u32? { u32.of(try text.to_u64()) }
 
-fn read_hours(row: Row) -> Hours {
-  hours.parse(row.get("hours"))
-    else fail row.invalid("hours", "like 08:00-12:00 13:30-18:30, or closed")
+fn read_hours(row: Row, may_be_closed: Bool) -> Hours {
+  hours.parse(row.get("hours")) catch e {
+    fail row.invalid("hours", match e {
+      :malformed => "like 08:00-12:00 13:30-18:30, or closed"
+      :midnight_to_midnight if may_be_closed => "00:00-24:00 for the whole day, or closed"
+      :midnight_to_midnight => "00:00-24:00 for the whole day"
+      :split_night =>
+        "written with a night as one opening, like 18:30-08:00, or else the morning first"
+    })
+  }
 }
 
 fn read_date(row: Row, column: Str) -> Date {

@@ -8,7 +8,9 @@ import ./year { Day, Weekday, Year }
 
 pub const this_year = Year { number: 2027 }
 
-pub fn hours_of(text: Str) -> Hours { hours.parse(text) else panic("a test's hours are valid") }
+pub fn hours_of(text: Str) -> Hours {
+  hours.parse(text) catch _ { panic("a test's hours are valid") }
+}
 
 // Hours that are often one change away from each other, so that generated weeks have exceptions.
 pub table Sample | text: Str {

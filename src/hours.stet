@@ -98,20 +98,35 @@ pub fn state_at(spans: [Span], minute: Minute) -> (Bool, Int) {
   (false, midnight)
 }
 
+pub type Unclear =
+  | malformed
+  | midnight_to_midnight  // 00:00-00:00 could be the whole day, or none of it.
+  | split_night  // In 18:30-24:00 00:00-08:00, the morning could be this day's or the next's.
+
 // Reads hours as the editor writes them: "closed", or spans such as "08:00-12:00 13:30-18:30". A
 // span that doesn't end after it starts ends on the next day.
-pub fn parse(text: Str) -> Hours? {
+pub fn parse(text: Str) -> Hours {
   if text == "closed" { return [] }
 
   var spans = List<Span>()
   for word in text.replace(",", " ").replace("–", "-").words() {
-    (first, some(second)) = word.cut('-') else return none
-    start = try Minute.of(try parse_time(first))
-    end = try parse_time(second)
+    (start, end) = parse_times(word) else fail Unclear.malformed
+    if start == 0 and end == 0 { fail Unclear.midnight_to_midnight }
     spans.push(Span { start, end: if end > start { end } else { end + midnight } })
   }
 
-  if spans.is_empty() { none } else { merged(spans) }
+  if spans.is_empty() { fail Unclear.malformed }
+  if spans.find_where(span => span.end == midnight) is some(evening)
+      and spans[evening + 1..].any(span => span.start == 0) {
+    fail Unclear.split_night
+  }
+
+  merged(spans)
+}
+
+fn parse_times(word: Str) -> (Minute, Int)? {
+  (first, some(second)) = word.cut('-') else return none
+  (try Minute.of(try parse_time(first)), try parse_time(second))
 }
 
 fn parse_time(text: Str) -> Int? {

@@ -12,7 +12,7 @@ test parse {
 test "anything else is refused" {
   text =
     each("", "8-12", "08:00", "08:00-24:01", "24:00-02:00", "08:60-12:00", "+8:00-12:00", "8:0-9:0")
-  expect parse(text) is none
+  expect parse(text) fails :malformed
 }
 
 test "a span of up to a day is written as it's read" (span: Span) {
