@@ -600,6 +600,31 @@ test "an afternoon may end at 19:00, but a morning can't begin at 05:59" with sc
   )
 }
 
+test "a row of a few days with the summer's hours leaves both seasons their lines" with scenarios {
+  (period, dates) =
+    each(("2027-12-24,", "24. Dezember"), ("2027-11-02,2027-11-04", "2.–4. November"))
+  rows = [
+    "a,mon-fri,08:00-18:30,,",
+    "a,mon-fri,08:00-19:00,2027-10-01,2028-04-10",
+    "a,mon-fri,08:00-12:00,2027-07-01,2027-08-31",
+    "a,{each("daily", "mon-fri")},08:00-12:00,{period}",
+  ]
+  with_rows(rows, () => {
+    add_rows("holidays.csv", ["2027-01-01,CH"])
+    expect run_command(show_command) == CommandResult {
+      stdout: """
+        Montag–Freitag 08:00–18:30
+        Samstag, Sonntag geschlossen
+        1. Juli bis 31. August: Montag–Freitag 08:00–12:00
+        1. Oktober bis 31. Dezember: Montag–Freitag 08:00–19:00
+        Feiertage (1. Januar): geschlossen
+        {dates}: 08:00–12:00
+
+        """,
+    }
+  })
+}
+
 fn expect_guide(arguments: Str, stdout: Str) {
   expect run_command("guide in {arguments}") == CommandResult { stdout }
 }
