@@ -50,6 +50,12 @@ name. So the stretch reads "18:30–08:00 am Folgetag", and it ends at 24:00 if 
   other, even if that weekday doesn't occur in the overlap.
 - Weeks needn't be found in rows of single dates. A year of those prints the right hours, but may list
   each Saturday by its date.
+- The commonest week is printed as the usual one. Any other gets a season's line if that's shorter than
+  listing its dates.
+- A row of under a week doesn't join a season's line or take it away by having the same hours. It's
+  listed after the holidays, unless a season's line of its own is shorter. But one that adjoins a season
+  and gives the same week lengthens it, and one that brings back the weekly hours, where those are the
+  usual week, leaves a gap in its season.
 - A run stops at the first mistake in the files, and names its file and line.
 - Pharmacies in the same town are 0 minutes apart. Of those that are equally near, the one that's open
   longest on that date is suggested for a closed day, and then the first in pharmacies.csv.

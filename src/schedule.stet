@@ -3,7 +3,7 @@
 
 import ./calendar { Calendar }
 import ./hours { Hours, Minute }
-import ./timetable { Stretch, Timetable }
+import ./timetable { Timetable }
 import ./week { Clause, Week }
 import ./year { Day, Weekday, Year, runs }
 
@@ -67,12 +67,7 @@ pub fn condense(timetable: Timetable, year: Year) -> Schedule {
 
   calendar = timetable.calendar(year)
   holidays = year.days().filter(day => timetable.holidays.has(year.date(day)))
-  complete(
-    choose_weekly(timetable.stretches(year), calendar, holidays, year),
-    calendar,
-    holidays,
-    year,
-  )
+  complete(choose_weekly(timetable, calendar, holidays, year), calendar, holidays, year)
 }
 
 // Adds the dates on which `weekly` is wrong, and the duty.
@@ -134,30 +129,38 @@ fn group(days: [Day], open: [Hours]) -> List<Dated> {
 }
 
 // The commonest week is the usual one. Each other week becomes a season if that's shorter than
-// listing its dates.
-fn choose_weekly(stretches: [Stretch], calendar: Calendar, holidays: [Day], year: Year) -> Weekly {
-  var days_by_week = Map<Week, List<Day>>()
-  for stretch in stretches {
-    days_by_week.get_or_insert(stretch.week, []).extend(stretch.days)
+// listing its dates. Brief stretches are weighed apart from any season that has the same week.
+fn choose_weekly(timetable: Timetable, calendar: Calendar, holidays: [Day], year: Year) -> Weekly {
+  var days_by_kind = Map<(Week, Bool), List<Day>>(), brief = Set<Day>()
+  for stretch in timetable.stretches(year) {
+    days_by_kind.get_or_insert((stretch.week, stretch.is_brief), []).extend(stretch.days)
+    if stretch.is_brief { brief.extend(stretch.days) }
   }
 
-  by_size = days_by_week.entry_list().sorted_by(entry => -entry.value.size)
-  usual = by_size[0]
-  var best = Weekly { usual: week.condense(usual.key, Weekday.all) }
-  var best_length = complete(best, calendar, holidays, year).length()
-  var taken = Set.of(usual.value)
+  by_size = days_by_kind.entry_list().sorted_by(entry => -entry.value.size)
+  usual = by_size[0].key.0
+  var best = Weekly { usual: week.condense(usual, Weekday.all) }
+  var best_length = complete(best, calendar, holidays, year).length(brief)
+  var taken = Set.of(by_size[0].value)
+
+  // A row that brings back the weekly hours needs no line. It's a gap in its season.
+  if usual == timetable.plain_week() and days_by_kind.get((usual, true)) is some(days) {
+    taken.extend(days)
+  }
+
   for entry in by_size[1..] {
-    if entry.value.any(day => taken.has(day)) { continue }
-    changed = entry.value
+    open = entry.key.0
+    free = entry.value.filter(day => not taken.has(day))
+    changed = free
       .map(day => year.weekday(day))
-      .filter(weekday => entry.key[Int(weekday)] != usual.key[Int(weekday)])
+      .filter(weekday => open[Int(weekday)] != usual[Int(weekday)])
     if changed.is_empty() { continue }
 
     // A season goes on through a break of less than a week, such as a date with hours of its own.
-    days = bridged(entry.value, (gap, next) => next - gap < 7 and not taken.has(gap))
-    season = Season { days, clauses: week.condense(entry.key, changed) }
+    days = bridged(free, (gap, next) => next - gap < 7 and not taken.has(gap))
+    season = Season { days, clauses: week.condense(open, changed) }
     trial = Weekly { ..best, seasons: (best.seasons + [season]).sorted_by(each => each.days[0]) }
-    length = complete(trial, calendar, holidays, year).length()
+    length = complete(trial, calendar, holidays, year).length(brief)
     if length < best_length {
       best = trial
       best_length = length
@@ -173,9 +176,15 @@ fn dates_length(days: [Day]) -> Int {
   runs(days).sum(((first, last)) => if first == last { 2 } else { 4 })
 }
 
-// The words in the lines that depend on the choice of seasons.
-fn Schedule.length(self) -> Int {
-  @weekly.seasons.sum(each => dates_length(each.days) + each.clauses.sum(clause => clause.length()))
+// The words in the lines that depend on the choice of seasons. Hours that `brief` days share with
+// others count twice, or a short season would lose its line to a row that happens to have its
+// hours.
+fn Schedule.length(self, brief: Set<Day>) -> Int {
+  shared = @other_dates.filter(line => 0 < line.days.count(day => brief.has(day)) < line.days.size)
+  shared.sum(line => week.hours_length(line.hours))
+    + @weekly.seasons.sum(
+      each => dates_length(each.days) + each.clauses.sum(clause => clause.length())
+    )
     + (@holidays + @other_dates).sum(
       line => dates_length(line.days) + week.hours_length(line.hours)
     )

@@ -183,10 +183,23 @@ pub fn Timetable.calendar(self, year: Year) -> Calendar {
   }
 }
 
-// Consecutive days on which the same rows are in force, and the week that those rows give.
-pub data Stretch { days: List<Day>, week: Week }
+fn Timetable.week_where(self, is_in_force: fn(Row) -> Bool) -> Week {
+  Weekday.all.map(
+    weekday => @hours_where(row => is_in_force(row) and row.days.weekdays.has(weekday))
+  )
+}
 
-// Splits the year wherever a row comes into force or ends.
+// The hours that have no dates.
+pub fn Timetable.plain_week(self) -> Week { @week_where(row => row.period is none) }
+
+// Whether a row gives weekdays their hours for less than a week. Its length leaves out one end.
+fn Row.is_brief(self) -> Bool { not @days.weekdays.is_empty() and @length() < 6 }
+
+// Consecutive days for which the rows in force give the same week. It's brief if it's less than a
+// week, and a brief row is in force throughout. So what's left of a long season isn't.
+pub data Stretch { days: List<Day>, week: Week, is_brief: Bool }
+
+// Splits the year wherever the week changes.
 pub fn Timetable.stretches(self, year: Year) -> List<Stretch> {
   var found = List<Stretch>()
   for day in year.days() {
@@ -194,14 +207,15 @@ pub fn Timetable.stretches(self, year: Year) -> List<Stretch> {
     is_new =
       day == 0 or @rows.any(row => row.is_in_force(date) != row.is_in_force(year.date(day - 1)))
     if is_new {
-      week = Weekday.all.map(weekday => {
-        @hours_where(row => row.is_in_force(date) and row.days.weekdays.has(weekday))
-      })
-
-      found.push(Stretch { days: [], week })
+      week = @week_where(row => row.is_in_force(date))
+      if found.last()?.week != week { found.push(Stretch { days: [], week, is_brief: true }) }
     }
 
-    found[found.size - 1].days.push(day)
+    edit stretch = found[found.size - 1]
+    stretch.days.push(day)
+    stretch.is_brief = stretch.is_brief
+      and stretch.days.size < 7
+      and @rows.any(row => row.is_in_force(date) and row.is_brief())
   }
 
   found
