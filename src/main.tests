@@ -944,6 +944,34 @@ test "the first and the last date that there can be have a guide" with scenarios
   })
 }
 
+fn no_holiday_in(year: Str) -> Text {
+  "opening-hours: warning: no pharmacy has a holiday in {year}\n"
+}
+
+test "a guide for Christmas warns if the holidays are last year's" with scenarios {
+  with_nights(["a,mon-sat,08:00-18:30,,"], [], () => {
+    expect run_command("guide in chur --date 2028-12-25 --language de") == CommandResult {
+      stdout: """
+        00:00–08:00 Keine erreichbare Apotheke ist offen.
+        08:00–18:30 Apotheke A · Gasse 1 · Chur · 081 000 00 01
+        18:30–24:00 Keine erreichbare Apotheke ist offen.
+
+        """,
+      stderr: no_holiday_in("2028"),
+    }
+  })
+}
+
+test "show warns if the year's only holiday is where there's no pharmacy" with scenarios {
+  with_rows(["a,mon-sat,08:00-18:30,,"], () => {
+    set_rows("holidays.csv", ["2026-12-25,CH,", "2027-06-29,TI,"])
+    expect run_command(show_command) == CommandResult {
+      stdout: "Montag–Samstag 08:00–18:30\nSonntag geschlossen\n",
+      stderr: no_holiday_in("2027"),
+    }
+  })
+}
+
 const guide_command = "guide in chur --date 2027-03-10 --language de"
 
 test "a guide refuses the rows that show does, for the date's year" with scenarios {
