@@ -972,6 +972,24 @@ test "show warns if the year's only holiday is where there's no pharmacy" with s
   })
 }
 
+test "each command that reads the holidays warns once, just if no pharmacy has one" with scenarios {
+  with_rows(["a,daily,08:00-18:30,,", "b,daily,08:00-18:30,,"], () => {
+    add_rows("towns.csv", ["lugano,TI,Lugano,,,,", "sion,VS,Sion,,,,"])
+    add_rows("pharmacies.csv", ["b,lugano,B,,"])
+    add_rows("travel.csv", ["chur,sion,200"])
+    date = each("2026-12-31", "2027-01-01", "2027-12-31", "2028-01-01")
+    place = each("CH", "chur", "TI", "lugano", "VS", "sion", "ZH")
+    set_rows("holidays.csv", ["{date},{place},"])
+    has_holiday = date.starts_with("2027") and place is "CH" | "chur" | "TI" | "lugano"
+
+    for command in [build_command, show_command, guide_command] {
+      result = run_command(command)
+      expect result.exit_code == 0
+      expect result.stderr == if has_holiday { "" } else { no_holiday_in("2027") }
+    }
+  })
+}
+
 const guide_command = "guide in chur --date 2027-03-10 --language de"
 
 test "a guide refuses the rows that show does, for the date's year" with scenarios {
