@@ -91,4 +91,4 @@ name. So the stretch reads "18:30–08:00 am Folgetag", and it ends at 24:00 if 
 - On a disk that can't swap two folders in one step, a build leaves no pages for a moment. If it
   fails just then, it puts the old ones back. If it's killed or can't do that, the next build does so
   before it writes anything.
-- A build warns, and still succeeds, if the year has no holidays or a closed day has no alternative.
+- A build warns, and still succeeds, if a closed day has no alternative.

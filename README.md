@@ -52,7 +52,9 @@ The last stretch runs on past midnight until its door shuts, its duty mark chang
 opens, and lasts 24 hours at most. The next date's guide begins at 00:00 all the same.
 
 The program exits with 1 for a mistake in the input or an unknown town or pharmacy, 2 for a wrong option
-or a file that can't be read, and 3 if the pages can't be written.
+or a file that can't be read, and 3 if the pages can't be written. If no pharmacy has a holiday in the
+year, as with last year's files, a `build`, `show` or `guide` that succeeds warns of it on standard
+error.
 
 ## The editor's files
 

@@ -29,6 +29,10 @@ pub data Link { from: Size, to: Size, minutes: u32 }
 
 pub data Directory { towns: List<Town>, pharmacies: List<Pharmacy>, links: List<Link> }
 
+pub fn Directory.has_holidays(self, year: Year) -> Bool {
+  @pharmacies.any(each => each.timetable.holidays.any(date => date.year == year.number))
+}
+
 const cantons = "AG AI AR BE BL BS FR GE GL GR JU LU NE NW OW SG SH SO SZ TG TI UR VD VS ZG ZH"
 
 fn is_canton(text: Str) -> Bool { cantons.words().any(code => code == text) }

@@ -70,11 +70,6 @@ pub fn Survey.new(take directory: Directory, year: Year) -> Survey {
   Survey { directory, year, calendars, without_duty: proof_only(without_duty), doors, roads }
 }
 
-// If there are none, the files are probably another year's.
-pub fn Survey.has_holidays(self) -> Bool {
-  @directory.pharmacies.any(each => each.timetable.holidays.any(date => date.year == @year.number))
-}
-
 spec fn Survey.is_measured_from(self, nearby: Nearby, town: Size) -> Bool {
   nearby.times.size == @directory.pharmacies.size and every at, pharmacy in @directory.pharmacies {
     is_quickest(nearby.times[at], @directory.links, town, pharmacy.town)

@@ -91,13 +91,17 @@ fn warn(message: Str) {
   Log.line("opening-hours: warning: {system.unquoted_line(message)}")
 }
 
+// If there are none, the files are probably another year's.
+fn warn_if_no_holidays(directory: Directory, year: Year) {
+  if not directory.has_holidays(year) { warn("no pharmacy has a holiday in {year.number}") }
+}
+
 fn build(folder: Path, out: Path, year: Year) {
   var source = Source.load(folder, year)  // A mistake stops it before it waits or makes a folder.
 
-  name = "{year.number}"
   paths = source.files.keys().map(file => source_path(folder, file))
   var stranded = List<Text>()
-  publish.replace(out, name, paths, add => {
+  publish.replace(out, "{year.number}", paths, add => {
     // Until now, another build could overtake this one and publish a correction.
     if not source.is_current(folder) { source = Source.load(folder, year) }
     stranded = pages.write_site(source.survey, source.editions, add)
@@ -105,7 +109,7 @@ fn build(folder: Path, out: Path, year: Year) {
     fail Failure.cant_write("{e.unquoted()}")
   }
 
-  if not source.survey.has_holidays() { warn("no pharmacy has a holiday in {name}") }
+  warn_if_no_holidays(source.survey.directory, year)
   for town in stranded {
     warn("on some dates, no open pharmacy can be reached from {town}")
   }
@@ -117,6 +121,7 @@ fn show(folder: Path, id: Str, language: Language, year: Year) {
     else fail Failure.mistake("pharmacies.csv has no id {id}")
   edition = load_edition(folder, language, year)
   print_lines(edition.schedule(schedule.condense(pharmacy.timetable, year)))
+  warn_if_no_holidays(directory, year)
 }
 
 // It reads nothing of FOLDER but the phrase table, so the minutes come from the printed lines
@@ -155,6 +160,7 @@ fn guide(folder: Path, id: Str, language: Language, date: Date) {
   }
 
   print_lines(lines)
+  warn_if_no_holidays(survey.directory, year)
 }
 
 fn run(command: Command) {

@@ -939,8 +939,9 @@ test "a guide exits with 1 for an unknown town, and with 2 for a date that doesn
 
 test "the first and the last date that there can be have a guide" with scenarios {
   with_rows(["a,daily,08:00-08:00,,"], () => {
-    date = each("0001-01-01", "9999-12-31", "2028-12-31")
-    expect_guide("chur --date {date} --language de", "00:00–24:00 A · Chur\n")
+    (date, year) = each(("0001-01-01", "1"), ("9999-12-31", "9999"), ("2028-12-31", "2028"))
+    expect run_command("guide in chur --date {date} --language de")
+      == CommandResult { stdout: "00:00–24:00 A · Chur\n", stderr: no_holiday_in(year) }
   })
 }
 
@@ -987,6 +988,14 @@ test "each command that reads the holidays warns once, just if no pharmacy has o
       expect result.exit_code == 0
       expect result.stderr == if has_holiday { "" } else { no_holiday_in("2027") }
     }
+  })
+}
+
+test "a show or a guide that fails gives no warning" with scenarios {
+  with_rows(["a,mon-sat,08:00-18:30,,"], () => {
+    command = each("show in x --year 2028", "guide in x --date 2028-12-25")
+    result = run_command("{command} --language de")
+    expect result.exit_code == 1 and not result.stderr.contains("warning")
   })
 }
 
