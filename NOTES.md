@@ -1,11 +1,7 @@
 # Notes
 
 ## Open questions about the spec
-Should a night's stretch run on after a nearer pharmacy has opened? The ticket "Show when the night
-ends" lets it go on "until that door shuts or its mark changes". If a duty 35 minutes away lasts until
-09:00, and the town's own pharmacy opens at 08:00, that would break rule 9, which the ticket doesn't
-name. So the stretch reads "18:30–08:00 am Folgetag", and it ends at 24:00 if the nearer one opens at
-00:00. To show the door's own closing time instead, rule 9 would have to stop at 24:00.
+None.
 
 ## Rules that must always hold
 1. A printed schedule gives back exactly the minutes that the editor supplied, including duty that
