@@ -130,8 +130,13 @@ fn read_pharmacies(text: Str, town_ids: Ids, holidays: [Set<Date>]) -> (List<Pha
 }
 
 fn add_hours(edit pharmacies: List<Pharmacy>, text: Str, ids: Ids, year: Year) {
+  proved require every pharmacy in pharmacies { pharmacy.timetable.rows.is_empty() }
+  claim every pharmacy in pharmacies { pharmacy.timetable.has_a_date_for_each_row(year) }
+
   var lines = pharmacies.map(_ => List<Int>())
   for row in sheet.rows("hours.csv", text, ["pharmacy", "days", "hours", "from", "to"]) {
+    invariant every pharmacy in pharmacies { pharmacy.timetable.has_a_date_for_each_row(year) }
+
     at = ids.find(row, "pharmacy")
     is_dated = not row.get("from").is_empty() or not row.get("to").is_empty()
     added = timetable.Row {
