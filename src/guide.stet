@@ -161,10 +161,14 @@ fn until_midnight(nearby: Nearby, doors: [Frozen<Door>]) -> List<Stretch> {
 
   var found = List<Stretch>(), start = 0
   while start < midnight {
-    // The stretches so far reach just to `start`, and are right in each of their minutes.
+    // The stretches so far divide the time up to `start`.
     invariant 0 <= start <= midnight and divide(found, start)
     invariant every stretch in found { stretch.span.end <= start }
+
+    // The last of them reaches just that far.
     invariant start == if found.size == 0 { 0 } else { found[found.size - 1].span.end }
+
+    // Each is right in all of its minutes.
     invariant every stretch in found {
       every minute in stretch.span.start..stretch.span.end {
         is_best(stretch.destination, nearby.times, doors, minute)

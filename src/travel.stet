@@ -76,6 +76,7 @@ pub fn Roads.times_from(self, start: Size) -> List<Int?> {
     here = queue.pop(is_sooner) else break
     if times[here.town] != here.minutes { continue }  // A quicker way there has been found since.
     for at, link in @leaving[here.town] {
+      // Each time found so far is that of a real chain of journeys.
       invariant times.size == @leaving.size and are_real(times, @links, start)
       invariant times[here.town] == here.minutes
       invariant every other in @links {
