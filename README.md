@@ -154,7 +154,9 @@ that wrote it, so this catches an ambiguous phrase, but not a wrong one, such as
 - That `guide` takes the town and the date that were asked for, that it and the guide pages word each
   stretch rightly and alike, and that each date in the calendar leads to its guide. The same scripts
   check those. The calendar's style is made to fit a phone, but no test lays it out in a browser.
-- That a week has no shorter split into clauses. Seasons are chosen by rules of thumb.
+- That a week has no shorter split into clauses, and that a season keeps its line if a row of a few
+  days has the same hours. Seasons are chosen by rules of thumb.
+- That `build`, `show` and `guide` warn of a year with no holidays.
 - That a build leaves alone the files that it reads, also through links, and replaces no folder that
   it didn't make.
 - That builds which overlap all succeed, and that none undoes a correction.
