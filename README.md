@@ -49,12 +49,13 @@ open then, which may be the town's own. The same is on the town's guide page, su
     18:30–08:00 am Folgetag Apoteca dil Rein · Via d’Exempel 3 · Ilanz · 081 000 00 03 · Notfalldienst
 
 The last stretch runs on past midnight until its door shuts, its duty mark changes or a nearer pharmacy
-opens, and lasts 24 hours at most. The next date's guide begins at 00:00 all the same.
+opens, and lasts 24 hours at most. It makes no difference on which date the hours after midnight begin.
+The next date's guide begins at 00:00 all the same, and may name another pharmacy that's just as near.
 
 The program exits with 1 for a mistake in the input or an unknown town or pharmacy, 2 for a wrong option
-or a file that can't be read, and 3 if the pages can't be written. If no pharmacy has a holiday in the
-year, as with last year's files, a `build`, `show` or `guide` that succeeds warns of it on standard
-error.
+or a file that can't be read, and 3 if the pages can't be written. A link that leaves FOLDER is refused
+with exit 2, wherever it leads. If no pharmacy has a holiday in the year, as with last year's files, a
+`build`, `show` or `guide` that succeeds warns of it on standard error.
 
 ## The editor's files
 
@@ -114,8 +115,8 @@ Closed days:
 - If another pharmacy is open on a closed day, the nearest such one is suggested first. One open
   minute is enough, even if it's only the end of the night before.
 - If that one is shut from 09:00 to 17:00, the nearest that's open at some time between them follows
-  it. If there's none, and the first only finishes the night before, the nearest that opens at all
-  follows. In no other case is there a second suggestion.
+  it, under "at other times". If there's none, and the first only finishes the night before, the
+  nearest that opens at all follows. In no other case is there a second suggestion.
 - Each suggestion is another pharmacy that's open on that date, and has its true hours from 00:00 to
   24:00. Of those that are equally near, it's the one with the most open minutes on that date, and then
   the first in pharmacies.csv.
@@ -125,14 +126,16 @@ Guides:
   the one before in its pharmacy or its duty mark.
 - A stretch's pharmacy is open in each of its minutes, past midnight too, and none that's open then is
   nearer. A stretch names no pharmacy only if none is open.
-- Up to 24:00, a tie goes to the one that stays open longest from that minute without a break, and then
-  to the first in pharmacies.csv.
+- Up to 24:00, a tie goes to the one that stays open longest from that minute without a break, past
+  midnight too, and then to the first in pharmacies.csv. So a guide may move on from a pharmacy that's
+  still open.
 - A minute is marked as duty exactly if that door would be shut without its duties, also in what's left
   of the night before the year.
 - A date's last stretch goes on past midnight exactly until its door shuts, its mark changes, a nearer
   pharmacy is open or it has lasted 24 hours. One with no pharmacy ends at 24:00.
 - A town's guide page is given every date, each with the same stretches as the `guide` command. Dates
-  with the same stretches share one guide, and guides are in order of their first dates.
+  share one guide if they have the same stretches, down to when the last one ends. Guides are in order
+  of their first dates.
 
 These rules for guides leave out all hours that begin in the next year, even if the files have them. So
 after midnight on 31 December, a nearer pharmacy may be open, or a door may stay open longer than the
