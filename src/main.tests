@@ -1,4 +1,4 @@
-// These tests run the real main on a simulated machine, with the example in the folder "in".
+// These tests run the real main on a simulated machine, with the editor's files in the folder "in".
 import file_details
 import sim
 import server/scenarios {
@@ -8,10 +8,60 @@ import server/scenarios {
 import ./fixtures { day_of, example, example_file, phrases_of, this_year }
 import ./year { Day }
 
+const build_command = "build in --year 2027 --out site"
+const show_command = "show in a --year 2027 --language de"
+const guide_command = "guide in chur --date 2027-03-10 --language de"
+
+const chur = "chur,GR,Chur,,Coire,Coira,Cuira"
+const pharmacy_a = "a,chur,Apotheke A,Gasse 1,081 000 00 01"
+
+// The rows of a small directory's files. A test gives just the files that it's about.
+data Rows {
+  towns: List<Text> = [chur],
+  pharmacies: List<Text> = [pharmacy_a],
+  hours: List<Text> = ["a,mon-sat,08:00-18:30,,"],
+  holidays: List<Text> = ["2027-12-25,CH"],
+  duty: List<Text> = [],
+  travel: List<Text> = [],
+}
+
+// The phrases are the example's.
+fn Rows.write(self, folder: Str) {
+  write_csv("{folder}/towns.csv", "id,canton,name,de,fr,it,rm", @towns)
+  write_csv("{folder}/pharmacies.csv", "id,town,name,address,phone", @pharmacies)
+  write_csv("{folder}/hours.csv", "pharmacy,days,hours,from,to", @hours)
+  write_csv("{folder}/holidays.csv", "date,place", @holidays)
+  write_csv("{folder}/duty.csv", "pharmacy,hours,from,to", @duty)
+  write_csv("{folder}/travel.csv", "from,to,minutes", @travel)
+  for language in Language.all {
+    write_file("{folder}/{language.file()}", example_file(language.file()))
+  }
+}
+
+fn write_csv(path: Str, header: Str, rows: [Text]) {
+  write_file(path, "{header}\n" + rows.map(row => "{row}\n").join(""))
+}
+
+fn with_empty_disk(scene: fn()) { scenarios.run(main, autostart: false, scene) }
+
+fn with_rows(rows: Rows, scene: fn()) {
+  with_empty_disk(() => {
+    rows.write("in")
+    scene()
+  })
+}
+
 fn with_example(scene: fn()) {
   names = example.map(file => "in/{file.0}")
   files = List.filled_by(names.size, at => (names[at][..], example[at].1))
   scenarios.run(main, autostart: false, files: files, scene)
+}
+
+// Replaces some text in one of the editor's files, which has to have it.
+fn edit_file(name: Str, before: Str, after: Str) {
+  text = read_file("in/{name}") else panic("the editor has that file")
+  expect text.contains(before)
+  write_file("in/{name}", text.replace(before, after))
 }
 
 test "show prints a schedule" with scenarios {
@@ -76,12 +126,6 @@ test "a mistake exits with 1, and a missing file or a wrong option with 2" with 
   })
 }
 
-const build_command = "build in --year 2027 --out site"
-
-fn change_source(name: Str, before: Str, after: Str) {
-  write_file("in/{name}", example_file(name).replace(before, after))
-}
-
 test "a build writes each edition, and the next one drops a town that has gone" with scenarios {
   with_example(() => {
     write_file("in/towns.csv", example_file("towns.csv") + "juf,GR,Juf,,,,\n")
@@ -107,8 +151,8 @@ test "a phrase that misleads in the last edition stops them all" with scenarios 
     expect run_command(build_command) == CommandResult {}
     before = read_file("site/2027/de/towns/chur.html")
 
-    change_source("hours.csv", "08:00-17:00", "08:00-15:00")
-    change_source("phrases/rm.csv", "sonda", "glindesdi–venderdi")
+    edit_file("hours.csv", "08:00-17:00", "08:00-15:00")
+    edit_file("phrases/rm.csv", "sonda", "glindesdi–venderdi")
     result = run_command(build_command)
     expect result.exit_code == 1
     expect result.stderr.starts_with("opening-hours: phrases/rm.csv: with these phrases")
@@ -211,7 +255,7 @@ fn move_to(folder: Str, name: Str, route: Route) {
 
 test "a build stops and changes nothing if it would remove a file that it reads" with scenarios {
   set_time_limit(120s)
-  with_rows(["a,daily,08:00-18:30,,"], () => {
+  with_rows(Rows { hours: ["a,daily,08:00-18:30,,"] }, () => {
     name = each(example.map(file => copy file.0))
     replaced = each("2027", ".2027.draft", ".2027.old")
     write_file("in/site/{replaced}/.opening-hours", "")
@@ -224,7 +268,7 @@ test "a build stops and changes nothing if it would remove a file that it reads"
 }
 
 test "a build follows a link to any other place in FOLDER, and keeps the file" with scenarios {
-  with_rows(["a,daily,08:00-18:30,,"], () => {
+  with_rows(Rows { hours: ["a,daily,08:00-18:30,,"] }, () => {
     name = each("duty.csv", "phrases/rm.csv")
     contents = read_file("in/{name}")
     folder = each("other", "2027", "site", "site/2026", "site/20270", "site/.2027.older")
@@ -243,24 +287,11 @@ test "a year without holidays gets a warning" with scenarios {
   })
 }
 
-// One town, so that faults can be tried at every step. `open` is its only pharmacy's hours.
-fn write_small_source(folder: Str, open: Str) {
-  for language in Language.all {
-    write_file("{folder}/{language.file()}", example_file(language.file()))
-  }
-
-  write_file("{folder}/towns.csv", "id,canton,name,de,fr,it,rm\nchur,GR,Chur,,,,\n")
-  write_file("{folder}/pharmacies.csv", "id,town,name,address,phone\na,chur,A,,\n")
-  write_file("{folder}/hours.csv", "pharmacy,days,hours,from,to\na,daily,{open},,\n")
-  write_file("{folder}/holidays.csv", "date,place\n2027-08-01,CH\n")
-  write_file("{folder}/duty.csv", "pharmacy,hours,from,to\n")
-  write_file("{folder}/travel.csv", "from,to,minutes\n")
-}
-
+// Each has one town, so that faults can be tried at every step.
 fn with_two_sources(scene: fn()) {
-  scenarios.run(main, autostart: false, () => {
-    write_small_source("old", "08:00-12:00")
-    write_small_source("new", "14:00-18:00")
+  with_empty_disk(() => {
+    Rows { hours: ["a,daily,08:00-12:00,,"] }.write("old")
+    Rows { hours: ["a,daily,14:00-18:00,,"] }.write("new")
     scene()
   })
 }
@@ -310,7 +341,7 @@ test "a build that had to wait doesn't undo a later one's correction" with scena
   with_example(() => {
     expect run_command(build_command) == CommandResult {}
     earlier = start_waiting_build()
-    change_source("duty.csv", "rein,18:30-08:00,2027-01-11", "oberalp,18:30-08:00,2027-01-11")
+    edit_file("duty.csv", "rein,18:30-08:00,2027-01-11", "oberalp,18:30-08:00,2027-01-11")
     expect run_command(build_command) == CommandResult {}
     earlier.signal(:cont)
     expect earlier.wait_for_exit(1m) == 0
@@ -321,30 +352,24 @@ test "a build that had to wait doesn't undo a later one's correction" with scena
   })
 }
 
-// An edit to each of the small source's files, which shows on its pages.
-fn correct(name: Str) {
-  (before, after) = match name {
+const uncorrected = Rows {
+  towns: [chur, "juf,GR,Juf,,,,"],
+  hours: ["a,mon-sat,08:00-18:30,,", "a,sun holiday,09:00-12:00,,"],
+  holidays: ["2027-12-25,CH", "2027-08-01,CH"],
+  travel: ["chur,juf,9"],
+}
+
+// For each of those files, some text and a replacement that shows on the pages.
+fn correction_to(name: Str) -> (Str, Str) {
+  match name {
     "towns.csv" => ("Chur", "Churwalden")
-    "pharmacies.csv" => (",A,", ",B,")
+    "pharmacies.csv" => ("Apotheke A", "Apotheke B")
     "hours.csv" => ("08:00", "07:30")
     "holidays.csv" => ("08-01", "08-02")
     "duty.csv" => ("to\n", "to\na,18:30-08:00,2027-01-11,\n")
     "travel.csv" => ("juf,9", "juf,10")
     else => (`{hour}`, `{hour}'`)
   }
-
-  so_far = read_file("in/{name}") else panic("the source has that file")
-  expect so_far.contains(before)
-  write_file("in/{name}", so_far.replace(before, after))
-}
-
-fn with_a_source_to_correct(scene: fn()) {
-  with_rows(["a,mon-sat,08:00-18:30,,", "a,sun holiday,09:00-12:00,,"], () => {
-    add_rows("holidays.csv", ["2027-08-01,CH"])
-    add_rows("towns.csv", ["juf,GR,Juf,,,,"])
-    add_rows("travel.csv", ["chur,juf,9"])
-    scene()
-  })
 }
 
 fn files_in(folder: Str) -> Map<Text, List<u8>> {
@@ -363,11 +388,13 @@ fn expect_current_pages() {
 
 test "builds that were overtaken leave pages with each correction, in any file" with scenarios {
   set_time_limit(120s)
-  with_a_source_to_correct(() => {
+  with_rows(uncorrected, () => {
     expect run_command(build_command) == CommandResult {}
     outdated = files_in("site/")
     first = start_waiting_build()
-    correct(each(example.map(file => copy file.0)))
+    name = each(example.map(file => copy file.0))
+    (before, after) = correction_to(name)
+    edit_file(name, before, after)
     second = start_waiting_build()
     expect run_command(build_command) == CommandResult {}
     published = files_in("site/")
@@ -388,14 +415,14 @@ const most_operations = 500
 
 test "wherever a build has got to, a correction and a second build leave its pages" with scenarios {
   set_time_limit(240s)
-  with_a_source_to_correct(() => {
+  with_rows(uncorrected, () => {
     operation = each(1..=most_operations)
     (earlier, later) = sim.pause_at_file_operation(
       operation,
       5s,  // The second build takes far less, unless it has to wait for the first.
       () => run_command(build_command),
       _ => {
-        correct("towns.csv")
+        edit_file("towns.csv", "Chur", "Churwalden")
         run_command(build_command)
       },
     )
@@ -406,21 +433,6 @@ test "wherever a build has got to, a correction and a second build leave its pag
       expect_current_pages()
     }
   })
-}
-
-// Pharmacy a in Chur, whose only holiday is Christmas Day, with these rows of hours.csv.
-fn with_rows(rows: [Str], scene: fn()) {
-  scenarios.run(main, autostart: false, () => {
-    write_small_source("in", "closed")
-    write_file("in/hours.csv", "pharmacy,days,hours,from,to\n{rows.join("\n")}\n")
-    write_file("in/holidays.csv", "date,place\n2027-12-25,CH\n")
-    scene()
-  })
-}
-
-fn add_rows(name: Str, rows: [Str]) {
-  so_far = read_file("in/{name}") else panic("the source has that file")
-  write_file("in/{name}", "{so_far}{rows.join("\n")}\n")
 }
 
 // The dates and the advice in each row of the closed days on Chur's German page.
@@ -438,15 +450,19 @@ fn sundays() -> List<Day> {
 }
 
 test "a Sunday is a closed day unless a duty lasts past 09:00" with scenarios {
-  with_rows(["a,mon-sat,08:00-18:30,,", "b,daily,09:00-18:00,,"], () => {
-    add_rows("towns.csv", ["ilanz,GR,Ilanz,,,,"])
-    add_rows("pharmacies.csv", ["b,ilanz,B,,"])
-    add_rows("travel.csv", ["chur,ilanz,30"])
-    add_rows("duty.csv", [
+  rows = Rows {
+    towns: [chur, "ilanz,GR,Ilanz,,,,"],
+    pharmacies: [pharmacy_a, "b,ilanz,B,,"],
+    hours: ["a,mon-sat,08:00-18:30,,", "b,daily,09:00-18:00,,"],
+    duty: [
       "a,18:30-08:00,2027-01-11,2027-01-17",
       "a,18:00-18:00,2027-01-23,",
       "a,18:30-09:00,2027-01-30,",
-    ])
+    ],
+    travel: ["chur,ilanz,30"],
+  }
+
+  with_rows(rows, () => {
     expect run_command(build_command) == CommandResult {}
 
     [(days, advice)] = closed_days_in_chur() else panic("each date has the same advice")
@@ -460,7 +476,7 @@ test "a Sunday is a closed day unless a duty lasts past 09:00" with scenarios {
 
 test "a pharmacy that opens at 17:00 is closed that day, and isn't its own alternative"
     with scenarios {
-  with_rows(["a,mon-sat holiday,08:00-18:30,,", "a,sun,17:00-22:00,,"], () => {
+  with_rows(Rows { hours: ["a,mon-sat holiday,08:00-18:30,,", "a,sun,17:00-22:00,,"] }, () => {
     expect run_command(build_command) == CommandResult {
       stderr: "opening-hours: warning: on some dates, no open pharmacy can be reached from chur\n",
     }
@@ -470,41 +486,47 @@ test "a pharmacy that opens at 17:00 is closed that day, and isn't its own alter
   })
 }
 
-const show_command = "show in a --year 2027 --language de"
-
-fn no_holiday_at(line: Int) -> CommandResult {
+fn holiday_row_refusal(line: Int) -> CommandResult {
   message = "the period has no holiday in this pharmacy's town"
   CommandResult { exit_code: 1, stderr: "opening-hours: hours.csv, line {line}: {message}\n" }
 }
 
 test "a closure for a holiday that isn't one is refused" with scenarios {
-  with_rows(["a,mon-sat,08:00-18:30,,", "a,holiday,closed,2027-12-24,"], () => {
-    expect run_command(each(show_command, build_command)) == no_holiday_at(3)
+  with_rows(Rows { hours: ["a,mon-sat,08:00-18:30,,", "a,holiday,closed,2027-12-24,"] }, () => {
+    expect run_command(each(show_command, build_command)) == holiday_row_refusal(3)
   })
 }
 
 test "hours for another canton's holiday are refused, and the old pages stay" with scenarios {
-  with_rows(["a,mon-sat,08:00-18:30,,"], () => {
+  with_rows(Rows {}, () => {
     expect run_command(build_command).exit_code == 0
     before = read_file("site/2027/de/towns/chur.html")
 
-    add_rows("holidays.csv", ["2027-06-29,TI"])
-    add_rows("hours.csv", [
-      "a,holiday,10:00-12:00,2027-12-20,2027-12-31",
-      "a,holiday,10:00-12:00,2027-06-01,2027-06-30",
-    ])
-    expect run_command(build_command) == no_holiday_at(4)
+    edited = Rows {
+      hours: [
+        "a,mon-sat,08:00-18:30,,",
+        "a,holiday,10:00-12:00,2027-12-20,2027-12-31",
+        "a,holiday,10:00-12:00,2027-06-01,2027-06-30",
+      ],
+      holidays: ["2027-12-25,CH", "2027-06-29,TI"],
+    }
+
+    edited.write("in")
+    expect run_command(build_command) == holiday_row_refusal(4)
     expect read_file("site/2027/de/towns/chur.html") == before
   })
 }
 
 test "a holiday row is accepted if it has a holiday, or reaches into another year" with scenarios {
-  rows = [
-    "a,mon-sat,08:00-18:30,,",
-    "a,holiday,10:00-12:00,2027-12-20,2027-12-26",
-    "a,holiday,closed,2027-12-30,2028-01-02",
-    "a,holiday,closed,2028-04-17,",
-  ]
+  rows = Rows {
+    hours: [
+      "a,mon-sat,08:00-18:30,,",
+      "a,holiday,10:00-12:00,2027-12-20,2027-12-26",
+      "a,holiday,closed,2027-12-30,2028-01-02",
+      "a,holiday,closed,2028-04-17,",
+    ],
+  }
+
   with_rows(rows, () => {
     expect run_command(show_command) == CommandResult {
       stdout: "Montag–Samstag 08:00–18:30\nSonntag geschlossen\nFeiertage (25. Dezember): 10:00–12:00\n",
@@ -521,7 +543,7 @@ const night_advice =
   "written with a night as one opening, like 18:30-08:00, or else the morning first"
 
 test "a Sunday from 00:00 to 00:00 is refused" with scenarios {
-  with_rows(["a,mon-sat,08:00-18:30,,", "a,sun,00:00-00:00,,"], () => {
+  with_rows(Rows { hours: ["a,mon-sat,08:00-18:30,,", "a,sun,00:00-00:00,,"] }, () => {
     expect run_command(each(guide_command, show_command, build_command))
       == refused_at("hours.csv", 3, "00:00-00:00", "00:00-24:00 for the whole day, or closed")
   })
@@ -529,8 +551,11 @@ test "a Sunday from 00:00 to 00:00 is refused" with scenarios {
 
 test "a duty that's split at midnight is refused" with scenarios {
   night = "18:30-24:00 00:00-08:00"
-  duties = ["a,18:30-08:00,2027-03-05,", "a,18:30-08:00,2027-03-12,", "a,{night},2027-03-06,"]
-  with_nights(["a,mon-sat,08:00-18:30,,"], duties, () => {
+  rows = Rows {
+    duty: ["a,18:30-08:00,2027-03-05,", "a,18:30-08:00,2027-03-12,", "a,{night},2027-03-06,"],
+  }
+
+  with_rows(rows, () => {
     expect run_command(each(guide_command, show_command, build_command))
       == refused_at("duty.csv", 4, night, night_advice)
   })
@@ -538,19 +563,22 @@ test "a duty that's split at midnight is refused" with scenarios {
 
 test "a split night is refused even with another opening between its halves" with scenarios {
   open = "20:00-00:00 10:00-12:00 00:00-02:00"
-  with_rows(["a,mon-sat,08:00-18:30,,", "a,sun,{open},,"], () => {
+  with_rows(Rows { hours: ["a,mon-sat,08:00-18:30,,", "a,sun,{open},,"] }, () => {
     expect run_command(show_command) == refused_at("hours.csv", 3, open, night_advice)
   })
 }
 
 test "hours that touch midnight are read if they can only mean one thing" with scenarios {
-  rows = ["a,mon-sat,08:00-18:30,,", "a,sun,10:00-12:00 20:00-00:00,,"]
-  duties = [
-    "a,00:00-08:00 18:30-24:00,2027-03-07,",
-    "a,00:00-24:00,2027-03-14,",
-    "a,08:00-08:00,2027-03-21,",
-  ]
-  with_nights(rows, duties, () => {
+  rows = Rows {
+    hours: ["a,mon-sat,08:00-18:30,,", "a,sun,10:00-12:00 20:00-00:00,,"],
+    duty: [
+      "a,00:00-08:00 18:30-24:00,2027-03-07,",
+      "a,00:00-24:00,2027-03-14,",
+      "a,08:00-08:00,2027-03-21,",
+    ],
+  }
+
+  with_rows(rows, () => {
     expect_guide(
       "chur --date 2027-03-07 --language de",
       """
@@ -567,8 +595,8 @@ test "hours that touch midnight are read if they can only mean one thing" with s
 }
 
 // What `show` prints in German for these rows of hours.csv.
-fn expect_shown(rows: [Str], lines: [Str]) {
-  with_rows(rows, () => {
+fn expect_shown(rows: List<Text>, lines: [Str]) {
+  with_rows(Rows { hours: rows }, () => {
     expect run_command(show_command) == CommandResult { stdout: "{lines.join("\n")}\n" }
   })
 }
@@ -603,14 +631,17 @@ test "an afternoon may end at 19:00, but a morning can't begin at 05:59" with sc
 test "a row of a few days with the summer's hours leaves both seasons their lines" with scenarios {
   (period, dates) =
     each(("2027-12-24,", "24. Dezember"), ("2027-11-02,2027-11-04", "2.–4. November"))
-  rows = [
-    "a,mon-fri,08:00-18:30,,",
-    "a,mon-fri,08:00-19:00,2027-10-01,2028-04-10",
-    "a,mon-fri,08:00-12:00,2027-07-01,2027-08-31",
-    "a,{each("daily", "mon-fri")},08:00-12:00,{period}",
-  ]
+  rows = Rows {
+    hours: [
+      "a,mon-fri,08:00-18:30,,",
+      "a,mon-fri,08:00-19:00,2027-10-01,2028-04-10",
+      "a,mon-fri,08:00-12:00,2027-07-01,2027-08-31",
+      "a,{each("daily", "mon-fri")},08:00-12:00,{period}",
+    ],
+    holidays: ["2027-12-25,CH", "2027-01-01,CH"],
+  }
+
   with_rows(rows, () => {
-    add_rows("holidays.csv", ["2027-01-01,CH"])
     expect run_command(show_command) == CommandResult {
       stdout: """
         Montag–Freitag 08:00–18:30
@@ -662,49 +693,47 @@ test "a town with no pharmacy has a guide too" with scenarios {
   })
 }
 
-// Replaces all of a file's rows, and keeps its header.
-fn set_rows(name: Str, rows: [Str]) {
-  write_file("in/{name}", "{example_file(name).lines()[0]}\n{rows.join("\n")}\n")
-}
-
 test "a guide's tie goes to the door that stays open longest, past midnight too" with scenarios {
-  with_rows(
-    [
+  rows = Rows {
+    pharmacies: [
+      pharmacy_a,
+      "b,chur,Apotheke B,Gasse 2,081 000 00 02",
+      "c,chur,Apotheke C,Gasse 3,081 000 00 03",
+      "d,chur,Apotheke D,Gasse 4,081 000 00 04",
+    ],
+    hours: [
       "a,mon-fri,08:00-12:00 13:30-18:30,,",
       "b,mon-fri,10:00-18:30,,",
       "c,wed,18:00-09:00,,",
       "d,thu,08:00-12:00,,",
     ],
-    () => {
-      set_rows("towns.csv", ["chur,GR,Chur,,Coire,Coira,Cuira"])
-      set_rows("pharmacies.csv", [
-        "a,chur,Apotheke A,Gasse 1,081 000 00 01",
-        "b,chur,Apotheke B,Gasse 2,081 000 00 02",
-        "c,chur,Apotheke C,Gasse 3,081 000 00 03",
-        "d,chur,Apotheke D,Gasse 4,081 000 00 04",
-      ])
-      set_rows("duty.csv", ["d,20:00-08:00,2027-03-10,"])
-      expect_guide(
-        "chur --date 2027-03-10 --language de",
-        """
-          00:00–08:00 Keine erreichbare Apotheke ist offen.
-          08:00–10:00 Apotheke A · Gasse 1 · Chur · 081 000 00 01
-          10:00–13:30 Apotheke B · Gasse 2 · Chur · 081 000 00 02
-          13:30–18:00 Apotheke A · Gasse 1 · Chur · 081 000 00 01
-          18:00–20:00 Apotheke C · Gasse 3 · Chur · 081 000 00 03
-          20:00–08:00 am Folgetag Apotheke D · Gasse 4 · Chur · 081 000 00 04 · Notfalldienst
+    duty: ["d,20:00-08:00,2027-03-10,"],
+  }
 
-          """,
-      )
-    },
-  )
+  with_rows(rows, () => {
+    expect_guide(
+      "chur --date 2027-03-10 --language de",
+      """
+        00:00–08:00 Keine erreichbare Apotheke ist offen.
+        08:00–10:00 Apotheke A · Gasse 1 · Chur · 081 000 00 01
+        10:00–13:30 Apotheke B · Gasse 2 · Chur · 081 000 00 02
+        13:30–18:00 Apotheke A · Gasse 1 · Chur · 081 000 00 01
+        18:00–20:00 Apotheke C · Gasse 3 · Chur · 081 000 00 03
+        20:00–08:00 am Folgetag Apotheke D · Gasse 4 · Chur · 081 000 00 04 · Notfalldienst
+
+        """,
+    )
+  })
 }
 
 test "only minutes that need a duty are marked, also in the night before the year" with scenarios {
-  with_rows(["a,thu,08:00-02:00,,", "a,fri,08:00-12:00 13:30-18:30,,"], () => {
-    set_rows("towns.csv", ["chur,GR,Chur,,Coire,Coira,Cuira"])
-    set_rows("pharmacies.csv", ["a,chur,Apotheke A,,081 000 00 01"])
-    set_rows("duty.csv", ["a,18:30-08:00,2026-12-31,", "a,08:00-22:00,2027-01-01,"])
+  rows = Rows {
+    pharmacies: ["a,chur,Apotheke A,,081 000 00 01"],
+    hours: ["a,thu,08:00-02:00,,", "a,fri,08:00-12:00 13:30-18:30,,"],
+    duty: ["a,18:30-08:00,2026-12-31,", "a,08:00-22:00,2027-01-01,"],
+  }
+
+  with_rows(rows, () => {
     expect_guide(
       "chur --date 2027-01-01 --language it",
       """
@@ -722,55 +751,65 @@ test "only minutes that need a duty are marked, also in the night before the yea
 }
 
 test "a guide follows the quickest chain there, and leaves out empty details" with scenarios {
-  with_rows(
-    [
-      "a,mon-fri,08:00-18:00,,", "b,mon-fri,14:00-18:01,,", "c,daily,07:00-21:00,,",
-      "d,daily,06:00-22:00,,", "e,daily,00:00-24:00,,",
+  rows = Rows {
+    towns: [
+      chur,
+      "masans,GR,Masans,,,,",
+      "domat,GR,Domat/Ems,,,,Domat",
+      "ilanz,GR,Ilanz,,,,Glion",
+      "thusis,GR,Thusis,,,Tosana,Tusaun",
+      "samnaun,GR,Samnaun,,,,Samignun",
     ],
-    () => {
-      set_rows("towns.csv", [
-        "chur,GR,Chur,,Coire,Coira,Cuira", "masans,GR,Masans,,,,", "domat,GR,Domat/Ems,,,,Domat",
-        "ilanz,GR,Ilanz,,,,Glion", "thusis,GR,Thusis,,,Tosana,Tusaun",
-        "samnaun,GR,Samnaun,,,,Samignun",
-      ])
-      set_rows("pharmacies.csv", [
-        "a,chur,Apoteca A,Via 1,",
-        "b,masans,Apoteca B,Via 2,081 000 00 02",
-        "c,ilanz,Apoteca C,,",
-        "d,thusis,Apoteca D,Via 4,081 000 00 04",
-        "e,samnaun,Apoteca E,Via 5,081 000 00 05",
-      ])
-      set_rows("travel.csv", [
-        "chur,masans,0", "chur,domat,9", "domat,ilanz,26", "chur,ilanz,50", "chur,thusis,36",
-        "thusis,chur,20",
-      ])
-      add_rows("holidays.csv", ["2028-12-25,CH"])
-      expect_guide(
-        "chur --date 2028-02-29 --language rm",
-        """
-          00:00–06:00 Nagina apoteca cuntanschibla n’è averta.
-          06:00–07:00 Apoteca D · Via 4 · Tusaun (a 36 min) · 081 000 00 04
-          07:00–08:00 Apoteca C · Glion (a 35 min)
-          08:00–14:00 Apoteca A · Via 1 · Cuira
-          14:00–18:01 Apoteca B · Via 2 · Masans (a 0 min) · 081 000 00 02
-          18:01–21:00 Apoteca C · Glion (a 35 min)
-          21:00–22:00 Apoteca D · Via 4 · Tusaun (a 36 min) · 081 000 00 04
-          22:00–24:00 Nagina apoteca cuntanschibla n’è averta.
+    pharmacies: [
+      "a,chur,Apoteca A,Via 1,",
+      "b,masans,Apoteca B,Via 2,081 000 00 02",
+      "c,ilanz,Apoteca C,,",
+      "d,thusis,Apoteca D,Via 4,081 000 00 04",
+      "e,samnaun,Apoteca E,Via 5,081 000 00 05",
+    ],
+    hours: [
+      "a,mon-fri,08:00-18:00,,",
+      "b,mon-fri,14:00-18:01,,",
+      "c,daily,07:00-21:00,,",
+      "d,daily,06:00-22:00,,",
+      "e,daily,00:00-24:00,,",
+    ],
+    holidays: ["2027-12-25,CH", "2028-12-25,CH"],
+    travel: [
+      "chur,masans,0",
+      "chur,domat,9",
+      "domat,ilanz,26",
+      "chur,ilanz,50",
+      "chur,thusis,36",
+      "thusis,chur,20",
+    ],
+  }
 
-          """,
-      )
-    },
-  )
+  with_rows(rows, () => {
+    expect_guide(
+      "chur --date 2028-02-29 --language rm",
+      """
+        00:00–06:00 Nagina apoteca cuntanschibla n’è averta.
+        06:00–07:00 Apoteca D · Via 4 · Tusaun (a 36 min) · 081 000 00 04
+        07:00–08:00 Apoteca C · Glion (a 35 min)
+        08:00–14:00 Apoteca A · Via 1 · Cuira
+        14:00–18:01 Apoteca B · Via 2 · Masans (a 0 min) · 081 000 00 02
+        18:01–21:00 Apoteca C · Glion (a 35 min)
+        21:00–22:00 Apoteca D · Via 4 · Tusaun (a 36 min) · 081 000 00 04
+        22:00–24:00 Nagina apoteca cuntanschibla n’è averta.
+
+        """,
+    )
+  })
 }
 
 test "on the year's last date, a tie counts what's left of the night" with scenarios {
-  with_rows(["a,mon-sat,08:00-18:30,,"], () => {
-    set_rows("towns.csv", ["chur,GR,Chur,,Coire,Coira,Cuira"])
-    set_rows("pharmacies.csv", [
-      "a,chur,Apotheke A,Gasse 1,081 000 00 01",
-      "b,chur,Apotheke B,Gasse 2,081 000 00 02",
-    ])
-    set_rows("duty.csv", ["a,18:30-08:00,2027-12-31,", "b,21:00-08:30,2027-12-31,"])
+  rows = Rows {
+    pharmacies: [pharmacy_a, "b,chur,Apotheke B,Gasse 2,081 000 00 02"],
+    duty: ["a,18:30-08:00,2027-12-31,", "b,21:00-08:30,2027-12-31,"],
+  }
+
+  with_rows(rows, () => {
     expect_guide(
       "chur --date 2027-12-31 --language de",
       """
@@ -784,19 +823,11 @@ test "on the year's last date, a tie counts what's left of the night" with scena
   })
 }
 
-// Pharmacy a in Chur, 9 minutes from Domat, with these rows of hours.csv and duty.csv.
-fn with_nights(rows: [Str], duties: [Str], scene: fn()) {
-  with_rows(rows, () => {
-    set_rows("towns.csv", ["chur,GR,Chur,,Coire,Coira,Cuira", "domat,GR,Domat/Ems,,,,Domat"])
-    set_rows("pharmacies.csv", ["a,chur,Apotheke A,Gasse 1,081 000 00 01"])
-    set_rows("travel.csv", ["chur,domat,9"])
-    set_rows("duty.csv", duties)
-    scene()
-  })
-}
+// Domat has no pharmacy, and is 9 minutes from Chur.
+const two_towns = Rows { towns: [chur, "domat,GR,Domat/Ems,,,,Domat"], travel: ["chur,domat,9"] }
 
 test "a night runs on until the door shuts" with scenarios {
-  with_nights(["a,mon-sat,08:00-18:30,,"], ["a,18:30-07:00,2027-03-09,"], () => {
+  with_rows(Rows { ..two_towns, duty: ["a,18:30-07:00,2027-03-09,"] }, () => {
     expect_guide(
       "domat --date 2027-03-09 --language de",
       """
@@ -810,7 +841,7 @@ test "a night runs on until the door shuts" with scenarios {
 }
 
 test "a night's duty ends where the regular hours begin" with scenarios {
-  with_nights(["a,mon-sat,08:00-18:30,,"], ["a,18:30-09:00,2027-03-09,"], () => {
+  with_rows(Rows { duty: ["a,18:30-09:00,2027-03-09,"] }, () => {
     expect_guide(
       "chur --date 2027-03-09 --language fr",
       """
@@ -824,7 +855,8 @@ test "a night's duty ends where the regular hours begin" with scenarios {
 }
 
 test "a regular night ends where a duty takes over" with scenarios {
-  with_nights(["a,fri,17:00-02:00,,"], ["a,02:00-06:00,2027-03-13,"], () => {
+  rows = Rows { ..two_towns, hours: ["a,fri,17:00-02:00,,"], duty: ["a,02:00-06:00,2027-03-13,"] }
+  with_rows(rows, () => {
     expect_guide(
       "domat --date 2027-03-12 --language it",
       """
@@ -837,8 +869,12 @@ test "a regular night ends where a duty takes over" with scenarios {
 }
 
 test "a weekend's duty is told 24 hours at a time, and on both dates" with scenarios {
-  duties = ["a,18:30-08:00,2027-03-13,2027-03-14", "a,08:00-18:30,2027-03-14,"]
-  with_nights(["a,mon-sat,08:00-18:30,,"], duties, () => {
+  rows = Rows {
+    ..two_towns,
+    duty: ["a,18:30-08:00,2027-03-13,2027-03-14", "a,08:00-18:30,2027-03-14,"],
+  }
+
+  with_rows(rows, () => {
     expect_guide(
       "domat --date 2027-03-13 --language rm",
       """
@@ -856,7 +892,8 @@ test "a weekend's duty is told 24 hours at a time, and on both dates" with scena
 }
 
 test "a stretch whose mark changes at midnight ends there" with scenarios {
-  with_nights(["a,mon-sat,08:00-24:00,,"], ["a,00:00-06:00,2027-03-10,"], () => {
+  rows = Rows { hours: ["a,mon-sat,08:00-24:00,,"], duty: ["a,00:00-06:00,2027-03-10,"] }
+  with_rows(rows, () => {
     expect_guide(
       "chur --date 2027-03-09 --language de",
       """
@@ -869,8 +906,7 @@ test "a stretch whose mark changes at midnight ends there" with scenarios {
 }
 
 test "a night runs on into a duty that begins on the next date" with scenarios {
-  duties = ["a,20:00-24:00,2027-03-09,", "a,00:00-00:30,2027-03-10,"]
-  with_nights(["a,mon-sat,08:00-18:30,,"], duties, () => {
+  with_rows(Rows { duty: ["a,20:00-24:00,2027-03-09,", "a,00:00-00:30,2027-03-10,"] }, () => {
     expect_guide(
       "chur --date 2027-03-09 --language de",
       """
@@ -885,8 +921,7 @@ test "a night runs on into a duty that begins on the next date" with scenarios {
 }
 
 test "the next year's hours and duty neither end nor lengthen the last night" with scenarios {
-  duties = ["a,18:30-09:00,2027-12-31,", "a,09:00-12:00,2028-01-01,"]
-  with_nights(["a,mon-sat,08:00-18:30,,"], duties, () => {
+  with_rows(Rows { duty: ["a,18:30-09:00,2027-12-31,", "a,09:00-12:00,2028-01-01,"] }, () => {
     expect_guide(
       "chur --date 2027-12-31 --language de",
       """
@@ -900,8 +935,14 @@ test "the next year's hours and duty neither end nor lengthen the last night" wi
 }
 
 test "a night ends when a nearer pharmacy opens" with scenarios {
-  with_nights(["b,wed,07:00-12:00,,"], ["a,18:30-08:00,2027-03-09,"], () => {
-    add_rows("pharmacies.csv", ["b,domat,Apotheke B,,"])
+  rows = Rows {
+    ..two_towns,
+    pharmacies: [pharmacy_a, "b,domat,Apotheke B,,"],
+    hours: ["b,wed,07:00-12:00,,"],
+    duty: ["a,18:30-08:00,2027-03-09,"],
+  }
+
+  with_rows(rows, () => {
     expect_guide(
       "domat --date 2027-03-09 --language de",
       """
@@ -914,8 +955,12 @@ test "a night ends when a nearer pharmacy opens" with scenarios {
 }
 
 test "dates share a guide on a page only if their nights end at the same time" with scenarios {
-  duties = ["a,18:30-07:00,2027-03-09,", "a,18:30-08:00,2027-03-16,", "a,18:30-07:00,2027-03-23,"]
-  with_nights(["a,mon-sat,08:00-18:30,,"], duties, () => {
+  rows = Rows {
+    ..two_towns,
+    duty: ["a,18:30-07:00,2027-03-09,", "a,18:30-08:00,2027-03-16,", "a,18:30-07:00,2027-03-23,"],
+  }
+
+  with_rows(rows, () => {
     expect run_command(build_command).exit_code == 0
     page = read_file("site/2027/de/guides/chur.html") else panic("it was built")
     for (dates, end) in [("9., 23. März", "07:00"), ("16. März", "08:00")] {
@@ -927,7 +972,7 @@ test "dates share a guide on a page only if their nights end at the same time" w
 
 test "a guide exits with 1 for an unknown town, and with 2 for a date that doesn't exist"
     with scenarios {
-  with_rows(["a,mon-sat,08:00-18:30,,"], () => {
+  with_rows(Rows {}, () => {
     expect run_command("guide in davos --date 2027-03-10 --language de")
       == CommandResult { exit_code: 1, stderr: "opening-hours: towns.csv has no id davos\n" }
 
@@ -938,19 +983,19 @@ test "a guide exits with 1 for an unknown town, and with 2 for a date that doesn
 }
 
 test "the first and the last date that there can be have a guide" with scenarios {
-  with_rows(["a,daily,08:00-08:00,,"], () => {
+  with_rows(Rows { pharmacies: ["a,chur,A,,"], hours: ["a,daily,08:00-08:00,,"] }, () => {
     (date, year) = each(("0001-01-01", "1"), ("9999-12-31", "9999"), ("2028-12-31", "2028"))
     expect run_command("guide in chur --date {date} --language de")
-      == CommandResult { stdout: "00:00–24:00 A · Chur\n", stderr: no_holiday_in(year) }
+      == CommandResult { stdout: "00:00–24:00 A · Chur\n", stderr: no_holidays_warning(year) }
   })
 }
 
-fn no_holiday_in(year: Str) -> Text {
+fn no_holidays_warning(year: Str) -> Text {
   "opening-hours: warning: no pharmacy has a holiday in {year}\n"
 }
 
 test "a guide for Christmas warns if the holidays are last year's" with scenarios {
-  with_nights(["a,mon-sat,08:00-18:30,,"], [], () => {
+  with_rows(Rows {}, () => {
     expect run_command("guide in chur --date 2028-12-25 --language de") == CommandResult {
       stdout: """
         00:00–08:00 Keine erreichbare Apotheke ist offen.
@@ -958,59 +1003,59 @@ test "a guide for Christmas warns if the holidays are last year's" with scenario
         18:30–24:00 Keine erreichbare Apotheke ist offen.
 
         """,
-      stderr: no_holiday_in("2028"),
+      stderr: no_holidays_warning("2028"),
     }
   })
 }
 
 test "show warns if the year's only holiday is where there's no pharmacy" with scenarios {
-  with_rows(["a,mon-sat,08:00-18:30,,"], () => {
-    set_rows("holidays.csv", ["2026-12-25,CH,", "2027-06-29,TI,"])
+  with_rows(Rows { holidays: ["2026-12-25,CH", "2027-06-29,TI"] }, () => {
     expect run_command(show_command) == CommandResult {
       stdout: "Montag–Samstag 08:00–18:30\nSonntag geschlossen\n",
-      stderr: no_holiday_in("2027"),
+      stderr: no_holidays_warning("2027"),
     }
   })
 }
 
 test "each command that reads the holidays warns once, just if no pharmacy has one" with scenarios {
-  with_rows(["a,daily,08:00-18:30,,", "b,daily,08:00-18:30,,"], () => {
-    add_rows("towns.csv", ["lugano,TI,Lugano,,,,", "sion,VS,Sion,,,,"])
-    add_rows("pharmacies.csv", ["b,lugano,B,,"])
-    add_rows("travel.csv", ["chur,sion,200"])
-    date = each("2026-12-31", "2027-01-01", "2027-12-31", "2028-01-01")
-    place = each("CH", "chur", "TI", "lugano", "VS", "sion", "ZH")
-    set_rows("holidays.csv", ["{date},{place},"])
-    has_holiday = date.starts_with("2027") and place is "CH" | "chur" | "TI" | "lugano"
+  date = each("2026-12-31", "2027-01-01", "2027-12-31", "2028-01-01")
+  place = each("CH", "chur", "TI", "lugano", "VS", "sion", "ZH")
+  has_holiday = date.starts_with("2027") and place is "CH" | "chur" | "TI" | "lugano"
+  rows = Rows {
+    towns: [chur, "lugano,TI,Lugano,,,,", "sion,VS,Sion,,,,"],
+    pharmacies: [pharmacy_a, "b,lugano,B,,"],
+    hours: ["a,daily,08:00-18:30,,", "b,daily,08:00-18:30,,"],
+    holidays: ["{date},{place}"],
+    travel: ["chur,sion,200"],
+  }
 
+  with_rows(rows, () => {
     for command in [build_command, show_command, guide_command] {
       result = run_command(command)
       expect result.exit_code == 0
-      expect result.stderr == if has_holiday { "" } else { no_holiday_in("2027") }
+      expect result.stderr == if has_holiday { "" } else { no_holidays_warning("2027") }
     }
   })
 }
 
 test "a show or a guide that fails gives no warning" with scenarios {
-  with_rows(["a,mon-sat,08:00-18:30,,"], () => {
+  with_rows(Rows {}, () => {
     command = each("show in x --year 2028", "guide in x --date 2028-12-25")
     result = run_command("{command} --language de")
     expect result.exit_code == 1 and not result.stderr.contains("warning")
   })
 }
 
-const guide_command = "guide in chur --date 2027-03-10 --language de"
-
 test "a guide refuses the rows that show does, for the date's year" with scenarios {
-  with_rows(["a,mon-sat,08:00-18:30,,", "a,holiday,closed,2027-12-24,"], () => {
-    expect run_command(guide_command) == no_holiday_at(3)
+  with_rows(Rows { hours: ["a,mon-sat,08:00-18:30,,", "a,holiday,closed,2027-12-24,"] }, () => {
+    expect run_command(guide_command) == holiday_row_refusal(3)
     expect run_command(guide_command.replace("2027", "2028")).exit_code == 0
   })
 }
 
 test "a guide prints nothing if any of its times would be misread" with scenarios {
-  with_rows(["a,mon-sat,08:00-18:30,,"], () => {
-    change_source("phrases/de.csv", "geschlossen", "18:30–24:00")
+  with_rows(Rows {}, () => {
+    edit_file("phrases/de.csv", "geschlossen", "18:30–24:00")
     result = run_command(guide_command)
     expect result.exit_code == 1 and result.stdout == ""
     expect result.stderr.starts_with("opening-hours: phrases/de.csv: with these phrases")
