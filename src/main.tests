@@ -1,22 +1,19 @@
 // These tests run the real main on a simulated machine, with the editor's files in the folder "in".
-import file_details
-import sim
 import server/scenarios {
-  CommandResult, HostProcess, check_all_or_nothing, check_concurrent, main_host, read_file,
-  remove_file, run_command, start_command, wait, write_file,
+  CommandResult, main_host, read_file, remove_file, run_command, write_file,
 }
 import ./fixtures { day_of, example, example_file, phrases_of, this_year }
 import ./year { Day }
 
-const build_command = "build in --year 2027 --out site"
-const show_command = "show in a --year 2027 --language de"
-const guide_command = "guide in chur --date 2027-03-10 --language de"
+pub const build_command = "build in --year 2027 --out site"
+pub const show_command = "show in a --year 2027 --language de"
+pub const guide_command = "guide in chur --date 2027-03-10 --language de"
 
-const chur = "chur,GR,Chur,,Coire,Coira,Cuira"
-const pharmacy_a = "a,chur,Apotheke A,Gasse 1,081 000 00 01"
+pub const chur = "chur,GR,Chur,,Coire,Coira,Cuira"
+pub const pharmacy_a = "a,chur,Apotheke A,Gasse 1,081 000 00 01"
 
 // The rows of a small directory's files. A test gives just the files that it's about.
-data Rows {
+pub data Rows {
   towns: List<Text> = [chur],
   pharmacies: List<Text> = [pharmacy_a],
   hours: List<Text> = ["a,mon-sat,08:00-18:30,,"],
@@ -26,7 +23,7 @@ data Rows {
 }
 
 // The phrases are the example's.
-fn Rows.write(self, folder: Str) {
+pub fn Rows.write(self, folder: Str) {
   write_csv("{folder}/towns.csv", "id,canton,name,de,fr,it,rm", @towns)
   write_csv("{folder}/pharmacies.csv", "id,town,name,address,phone", @pharmacies)
   write_csv("{folder}/hours.csv", "pharmacy,days,hours,from,to", @hours)
@@ -42,26 +39,34 @@ fn write_csv(path: Str, header: Str, rows: [Text]) {
   write_file(path, "{header}\n" + rows.map(row => "{row}\n").join(""))
 }
 
-fn with_empty_disk(scene: fn()) { scenarios.run(main, autostart: false, scene) }
+pub fn with_empty_disk(scene: fn()) { scenarios.run(main, autostart: false, scene) }
 
-fn with_rows(rows: Rows, scene: fn()) {
+pub fn with_rows(rows: Rows, scene: fn()) {
   with_empty_disk(() => {
     rows.write("in")
     scene()
   })
 }
 
-fn with_example(scene: fn()) {
+pub fn with_example(scene: fn()) {
   names = example.map(file => "in/{file.0}")
   files = List.filled_by(names.size, at => (names[at][..], example[at].1))
   scenarios.run(main, autostart: false, files: files, scene)
 }
 
 // Replaces some text in one of the editor's files, which has to have it.
-fn edit_file(name: Str, before: Str, after: Str) {
+pub fn edit_file(name: Str, before: Str, after: Str) {
   text = read_file("in/{name}") else panic("the editor has that file")
   expect text.contains(before)
   write_file("in/{name}", text.replace(before, after))
+}
+
+pub fn files_in(folder: Str) -> Map<Text, List<u8>> {
+  main_host().edit_disk(disk => {
+    Map.of_pairs(disk.files.filter_map((path, contents) => {
+      (copy try path.strip_prefix(folder), copy contents)
+    }))
+  })
 }
 
 test "show prints a schedule" with scenarios {
@@ -126,312 +131,10 @@ test "a mistake exits with 1, and a missing file or a wrong option with 2" with 
   })
 }
 
-test "a build writes each edition, and the next one drops a town that has gone" with scenarios {
-  with_example(() => {
-    write_file("in/towns.csv", example_file("towns.csv") + "juf,GR,Juf,,,,\n")
-    expect run_command(build_command) == CommandResult {
-      stderr: "opening-hours: warning: on some dates, no open pharmacy can be reached from juf\n",
-    }
-
-    for language in Language.all {
-      expect read_file("site/2027/{language.name}/towns/juf.html") is not none
-      expect read_file("site/2027/{language.name}/guides/juf.html") is not none
-    }
-
-    write_file("in/towns.csv", example_file("towns.csv"))
-    expect run_command(build_command) == CommandResult {}
-    expect read_file("site/2027/de/towns/juf.html") is none
-    expect read_file("site/2027/de/guides/juf.html") is none
-    expect read_file("site/2027/rm/towns/chur.html")?.contains("Cuira: apotecas 2027") == true
-  })
-}
-
-test "a phrase that misleads in the last edition stops them all" with scenarios {
-  with_example(() => {
-    expect run_command(build_command) == CommandResult {}
-    before = read_file("site/2027/de/towns/chur.html")
-
-    edit_file("hours.csv", "08:00-17:00", "08:00-15:00")
-    edit_file("phrases/rm.csv", "sonda", "glindesdi–venderdi")
-    result = run_command(build_command)
-    expect result.exit_code == 1
-    expect result.stderr.starts_with("opening-hours: phrases/rm.csv: with these phrases")
-    expect read_file("site/2027/de/towns/chur.html") == before
-    expect read_file("site/.2027.draft/style.css") is none
-  })
-}
-
-test "a folder that isn't a build, or that holds the editor's files, is left alone" with scenarios {
-  with_example(() => {
-    write_file("mine/2027/notes.txt", "keep")
-    expect run_command("build in --year 2027 --out mine") == CommandResult {
-      exit_code: 3,
-      stderr: "opening-hours: mine/2027 wasn't made by this program, so it won't be replaced\n",
-    }
-
-    expect read_file("mine/2027/notes.txt") == "keep"
-
-    expect run_command(build_command) == CommandResult {}
-    for (name, contents) in example { write_file("site/2027/in/{name}", contents) }
-    expect run_command("build site/2027/in --year 2027 --out site").exit_code == 3
-    expect read_file("site/2027/in/towns.csv") is not none
-  })
-}
-
-test "the editor's files survive in a folder that a build uses for its own work" with scenarios {
-  with_example(() => {
-    folder = each("site/.2027.draft", "site/.2027.old")
-    for (name, contents) in example { write_file("{folder}/{name}", contents) }
-    result = run_command("build {folder} --year 2027 --out site")
-    expect read_file("{folder}/towns.csv") == example_file("towns.csv")
-    expect result.exit_code == 3
-  })
-}
-
-test "a build never removes the files that it's made from, even among old pages" with scenarios {
-  with_example(() => {
-    pages = each("site/2027", "site/.2027.draft", "site/.2027.old")
-    folder = pages + each("", "/de/in")
-    write_file("{pages}/.opening-hours", "")
-    for (name, contents) in example { write_file("{folder}/{name}", contents) }
-    result = run_command("build {folder} --year 2027 --out site")
-    for (name, _) in example { expect read_file("{folder}/{name}") == example_file(name) }
-    expect result == CommandResult {
-      exit_code: 3,
-      stderr: "opening-hours: {folder}/towns.csv lies in {pages}, which a build replaces or removes\n",
-    }
-  })
-}
-
-// Moves a file or a folder to `place`, and leaves a link. Both are below "in".
-fn move_and_link(name: Str, place: Str) {
-  main_host().run_function(() => {
-    {
-      folder = io.Folder.open_to_edit("in")
-      folder.make_folders(place.cut_last('/').0)
-      folder.rename_new(name, place)
-      up = "../".repeat(name.count("/"))
-      file_details.make_symlink_below(folder, name, up + place)
-    } catch e {
-      panic("the link can be made: {e}")
-    }
-  })
-}
-
-const build_inside = "build in --year 2027 --out in/site"
-
-fn lies_in(name: Str, replaced: Str) -> CommandResult {
-  message = "in/{name} lies in in/site/{replaced}, which a build replaces or removes"
-  CommandResult { exit_code: 3, stderr: "opening-hours: {message}\n" }
-}
-
-test "a rota or phrases that were moved among the pages, and linked, are kept" with scenarios {
-  with_example(() => {
-    (moved, name) = each(("duty.csv", "duty.csv"), ("phrases", "phrases/de.csv"))
-    expect run_command(build_inside) == CommandResult {}
-    move_and_link(moved, "site/2027/{moved}")
-    result = run_command(build_inside)
-    expect read_file("in/site/2027/{name}") == example_file(name)
-    expect result == lies_in(name, "2027")
-  })
-}
-
-type Route = own_link | two_links | linked_folder
-
-// Moves one of the editor's files into this folder below "in", so that it's still found.
-fn move_to(folder: Str, name: Str, route: Route) {
-  match route {
-    :own_link => move_and_link(name, "{folder}/file")
-    :two_links => {
-      move_and_link(name, "kept/file")
-      move_and_link("kept/file", "{folder}/file")
-    }
-    :linked_folder => {
-      move_and_link(name, "kept/file")
-      move_and_link("kept", "{folder}/kept")
-    }
-  }
-}
-
-test "a build stops and changes nothing if it would remove a file that it reads" with scenarios {
-  set_time_limit(120s)
-  with_rows(Rows { hours: ["a,daily,08:00-18:30,,"] }, () => {
-    name = each(example.map(file => copy file.0))
-    replaced = each("2027", ".2027.draft", ".2027.old")
-    write_file("in/site/{replaced}/.opening-hours", "")
-    move_to("site/{replaced}" + each("", "/de/towns"), name, each(Route.all))
-
-    before = files_in("")
-    expect run_command(build_inside) == lies_in(name, replaced)
-    expect files_in("") == before
-  })
-}
-
-test "a build follows a link to any other place in FOLDER, and keeps the file" with scenarios {
-  with_rows(Rows { hours: ["a,daily,08:00-18:30,,"] }, () => {
-    name = each("duty.csv", "phrases/rm.csv")
-    contents = read_file("in/{name}")
-    folder = each("other", "2027", "site", "site/2026", "site/20270", "site/.2027.older")
-    move_to(folder, name, each(Route.all))
-
-    for _ in 0..2 { expect run_command(build_inside) == CommandResult {} }
-    expect files_in("in/{folder}/")
-      .any((path, kept) => path.ends_with("file") and kept.utf8() == contents)
-  })
-}
-
 test "a year without holidays gets a warning" with scenarios {
   with_example(() => {
     expect run_command("build in --year 2028 --out site")
       == CommandResult { stderr: "opening-hours: warning: no pharmacy has a holiday in 2028\n" }
-  })
-}
-
-// Each has one town, so that faults can be tried at every step.
-fn with_two_sources(scene: fn()) {
-  with_empty_disk(() => {
-    Rows { hours: ["a,daily,08:00-12:00,,"] }.write("old")
-    Rows { hours: ["a,daily,14:00-18:00,,"] }.write("new")
-    scene()
-  })
-}
-
-test "whatever fails, the pages are all old or all new" with scenarios {
-  set_time_limit(120s)
-  with_two_sources(() => {
-    if each(false, true) {
-      expect run_command("build old --year 2027 --out site") == CommandResult {}
-    }
-
-    check_all_or_nothing("build new --year 2027 --out site")
-  })
-}
-
-test "on a disk that can't swap folders, a build leaves just the new pages" with scenarios {
-  with_two_sources(() => {
-    main_host().edit_disk(disk => disk.supports_swaps = false)
-    expect run_command("build old --year 2027 --out site") == CommandResult {}
-    expect run_command("build new --year 2027 --out site") == CommandResult {}
-    expect read_file("site/2027/de/towns/chur.html")?.contains("14:00–18:00") == true
-    expect read_file("site/.2027.old/style.css") is none
-    expect read_file("site/.2027.draft/style.css") is none
-  })
-}
-
-test "two builds at once act as if one ran after the other" with scenarios {
-  set_time_limit(120s)
-  with_two_sources(() => {
-    check_concurrent("build old --year 2027 --out site", "build new --year 2027 --out site")
-  })
-}
-
-// Begins a build while the output is busy. Waiting builds aren't served in order, so it's held back
-// until it's given `:cont`, and others can overtake it.
-fn start_waiting_build() -> HostProcess {
-  main_host().run_function(() => {
-    _lock = io.lock("site/") catch _ { panic("the site has been built") }
-    waiting = start_command(build_command)
-    wait(2s)
-    waiting.signal(:stop)
-    waiting
-  })
-}
-
-test "a build that had to wait doesn't undo a later one's correction" with scenarios {
-  with_example(() => {
-    expect run_command(build_command) == CommandResult {}
-    earlier = start_waiting_build()
-    edit_file("duty.csv", "rein,18:30-08:00,2027-01-11", "oberalp,18:30-08:00,2027-01-11")
-    expect run_command(build_command) == CommandResult {}
-    earlier.signal(:cont)
-    expect earlier.wait_for_exit(1m) == 0
-
-    duty = "Notfalldienst 18:30–08:00 am Folgetag: 11.–16. Januar"
-    expect read_file("site/2027/de/towns/disentis.html")?.contains(duty) == true
-    expect read_file("site/2027/de/towns/ilanz.html")?.contains(duty) == false
-  })
-}
-
-const uncorrected = Rows {
-  towns: [chur, "juf,GR,Juf,,,,"],
-  hours: ["a,mon-sat,08:00-18:30,,", "a,sun holiday,09:00-12:00,,"],
-  holidays: ["2027-12-25,CH", "2027-08-01,CH"],
-  travel: ["chur,juf,9"],
-}
-
-// For each of those files, some text and a replacement that shows on the pages.
-fn correction_to(name: Str) -> (Str, Str) {
-  match name {
-    "towns.csv" => ("Chur", "Churwalden")
-    "pharmacies.csv" => ("Apotheke A", "Apotheke B")
-    "hours.csv" => ("08:00", "07:30")
-    "holidays.csv" => ("08-01", "08-02")
-    "duty.csv" => ("to\n", "to\na,18:30-08:00,2027-01-11,\n")
-    "travel.csv" => ("juf,9", "juf,10")
-    else => (`{hour}`, `{hour}'`)
-  }
-}
-
-fn files_in(folder: Str) -> Map<Text, List<u8>> {
-  main_host().edit_disk(disk => {
-    Map.of_pairs(disk.files.filter_map((path, contents) => {
-      (copy try path.strip_prefix(folder), copy contents)
-    }))
-  })
-}
-
-// The pages have to be just what a build on its own makes of the files as they are now.
-fn expect_current_pages() {
-  expect run_command("build in --year 2027 --out fresh") == CommandResult {}
-  expect not files_in("fresh/").is_empty() and files_in("site/") == files_in("fresh/")
-}
-
-test "builds that were overtaken leave pages with each correction, in any file" with scenarios {
-  set_time_limit(120s)
-  with_rows(uncorrected, () => {
-    expect run_command(build_command) == CommandResult {}
-    outdated = files_in("site/")
-    first = start_waiting_build()
-    name = each(example.map(file => copy file.0))
-    (before, after) = correction_to(name)
-    edit_file(name, before, after)
-    second = start_waiting_build()
-    expect run_command(build_command) == CommandResult {}
-    published = files_in("site/")
-    expect published != outdated
-
-    for waiting in [second, first] {
-      waiting.signal(:cont)
-      expect waiting.wait_for_exit(1m) == 0
-      expect files_in("site/") == published
-    }
-
-    expect_current_pages()
-  })
-}
-
-// A build makes fewer file operations than this. The test checks that.
-const most_operations = 500
-
-test "wherever a build has got to, a correction and a second build leave its pages" with scenarios {
-  set_time_limit(240s)
-  with_rows(uncorrected, () => {
-    operation = each(1..=most_operations)
-    (earlier, later) = sim.pause_at_file_operation(
-      operation,
-      5s,  // The second build takes far less, unless it has to wait for the first.
-      () => run_command(build_command),
-      _ => {
-        edit_file("towns.csv", "Chur", "Churwalden")
-        run_command(build_command)
-      },
-    )
-
-    expect earlier == CommandResult {}
-    if later is some(result) {
-      expect result == CommandResult {} and operation < most_operations
-      expect_current_pages()
-    }
   })
 }
 
