@@ -134,6 +134,29 @@ test "a night ends when a nearer pharmacy opens" with scenarios {
   })
 }
 
+test "a night elsewhere ends at the very minute at which the town's own pharmacy opens"
+    with scenarios {
+  rows = Rows {
+    ..two_towns,
+    pharmacies: [pharmacy_a, "b,domat,Apotheke B,,081 000 00 02"],
+    hours: ["a,mon-sat,08:00-18:30,,", "b,tue wed,07:15-12:00,,"],
+    duty: ["a,18:30-08:00,2027-03-09,"],
+  }
+
+  with_rows(rows, () => {
+    expect_guide(
+      "domat --date 2027-03-09 --language it",
+      """
+        00.00–07.15 Nessuna farmacia raggiungibile è aperta.
+        07.15–12.00 Apotheke B · Domat/Ems · 081 000 00 02
+        12.00–18.30 Apotheke A · Gasse 1 · Coira (a 9 min) · 081 000 00 01
+        18.30–07.15 del giorno dopo Apotheke A · Gasse 1 · Coira (a 9 min) · 081 000 00 01 · servizio di turno
+
+        """,
+    )
+  })
+}
+
 test "dates share a guide on a page only if their nights end at the same time" with scenarios {
   rows = Rows {
     ..two_towns,

@@ -30,7 +30,7 @@ test "a build writes each edition, and the next one drops a town that has gone" 
 
 test "a phrase that misleads in the last edition stops them all" with scenarios {
   with_example(() => {
-    expect run_command(build_command) == CommandResult {}
+    if each(false, true) { expect run_command(build_command) == CommandResult {} }
     before = read_file("site/2027/de/towns/chur.html")
 
     edit_file("hours.csv", "08:00-17:00", "08:00-15:00")

@@ -45,6 +45,31 @@ test "a guide exits with 1 for an unknown town, and with 2 for a date that doesn
   })
 }
 
+test "expand refuses a week that lacks a day" with scenarios {
+  with_rows(Rows {}, () => {
+    result =
+      run_command("expand in --year 2027 --language de", input: "Montag–Samstag 08:00–18:30\n")
+    expect result.exit_code == 1 and result.stdout == "" and result.stderr.contains("seven days")
+  })
+}
+
+test "seasons that overlap on a weekday are refused, with both of their lines" with scenarios {
+  rows = Rows {
+    hours: [
+      "a,mon-sat,08:00-18:30,,",
+      "a,sat,08:00-12:00,2027-07-01,2027-08-31",
+      "a,fri sat,closed,2027-08-15,2027-09-15",
+    ],
+  }
+
+  with_rows(rows, () => {
+    expect run_command(show_command) == CommandResult {
+      exit_code: 1,
+      stderr: "opening-hours: hours.csv, line 4: line 3 gives hours for some of the same days\n",
+    }
+  })
+}
+
 fn holiday_row_refusal(line: Int) -> CommandResult {
   message = "the period has no holiday in this pharmacy's town"
   CommandResult { exit_code: 1, stderr: "opening-hours: hours.csv, line {line}: {message}\n" }

@@ -2,9 +2,11 @@
 
 import file_details
 import io
-import server/scenarios { CommandResult, main_host, read_file, run_command, write_file }
+import server/scenarios {
+  CommandResult, main_host, read_file, remove_file, run_command, write_file,
+}
 import ../fixtures { example, example_file }
-import ../main { Rows, files_in, with_example, with_rows }
+import ../main { Rows, build_command, files_in, with_example, with_rows }
 
 test "the editor's files survive in a folder that a build uses for its own work" with scenarios {
   with_example(() => {
@@ -105,5 +107,26 @@ test "a build follows a link to any other place in FOLDER, and keeps the file" w
     for _ in 0..2 { expect run_command(build_inside) == CommandResult {} }
     expect files_in("in/{folder}/")
       .any((path, kept) => path.ends_with("file") and kept.utf8() == contents)
+  })
+}
+
+test "a link that leaves FOLDER is refused with exit 2, even if it leads among the pages"
+    with scenarios {
+  with_rows(Rows {}, () => {
+    place = each("elsewhere/duty.csv", "site/2027/duty.csv")
+    write_file(place, "pharmacy,hours,from,to\n")
+    remove_file("in/duty.csv")
+    main_host().run_function(() => {
+      {
+        file_details.make_symlink_below(io.Folder.open_to_edit("."), "in/duty.csv", "../{place}")
+      } catch e {
+        panic("the link can be made: {e}")
+      }
+    })
+
+    before = files_in("")
+    result = run_command(build_command)
+    expect result.exit_code == 2 and result.stderr.contains("in/duty.csv: access is denied")
+    expect files_in("") == before
   })
 }
