@@ -1,19 +1,11 @@
-import ./fixtures { date_of, example_file, this_year }
-
-fn with_row(file: Str, row: Str) -> Directory {
-  Directory.load(this_year, name => if name == file {
-    "{example_file(name)}{row}\n"
-  } else {
-    example_file(name)
-  })
-}
+import ./fixtures { date_of, example_directory, example_file, this_year }
 
 test "a town has its own name wherever a language gives no other" {
-  expect with_row("", "").towns[2].names == ["Ilanz", "Ilanz", "Ilanz", "Glion"]
+  expect example_directory().towns[2].names == ["Ilanz", "Ilanz", "Ilanz", "Glion"]
 }
 
 test "a holiday holds in the country, a canton or a town" {
-  pharmacies = with_row("", "").pharmacies
+  pharmacies = example_directory().pharmacies
   keeping = ["2027-08-01", "2027-03-26", "2027-03-19"].map(date => {
     pharmacies
       .filter(each => each.timetable.holidays.has(date_of(date)))
@@ -27,15 +19,15 @@ test "a holiday holds in the country, a canton or a town" {
 }
 
 test "a journey's time holds for the way back, unless that has its own" {
-  expect with_row("", "").links.has(Link { from: 1, to: 0, minutes: 9 })
+  expect example_directory().links.has(Link { from: 1, to: 0, minutes: 9 })
 
-  links = with_row("travel.csv", "domat,chur,12").links
+  links = example_directory([:add_row("travel.csv", "domat,chur,12")]).links
   expect links.filter(link => link.from + link.to == 1)
     == [Link { from: 0, to: 1, minutes: 9 }, Link { from: 1, to: 0, minutes: 12 }]
 }
 
 fn mistake(file: Str, row: Str) -> Text {
-  _ = with_row(file, row) catch e {
+  _ = example_directory([:add_row(file, row)]) catch e {
     expect e.file == file and e.line == example_file(file).count("\n") + 1
     return e.message
   }
@@ -88,12 +80,10 @@ test "a holiday row is refused just if it lies in the year, and its town has no 
   open = each("closed", "10:00-12:00")
 
   refusal = {
-    _ = Directory.load(this_year, name => match name {
-      "holidays.csv" => "date,place\n{near_date(holiday)},{place}\n"
-      "hours.csv" =>
-        "pharmacy,days,hours,from,to\nrein,holiday,{open},{near_date(first)},{near_date(last)}\n"
-      else => example_file(name)
-    })
+    _ = example_directory([
+      :only_row("holidays.csv", "{near_date(holiday)},{place},"),
+      :only_row("hours.csv", "rein,holiday,{open},{near_date(first)},{near_date(last)}"),
+    ])
 
     ""
   } catch e {
@@ -114,12 +104,8 @@ test "a holiday row is refused just if it lies in the year, and its town has no 
 type Reading = read_as(Hours) | refused(Text)
 
 fn read_cell(file: Str, cell: Str) -> Reading {
-  directory = Directory.load(this_year, name => match name {
-    "hours.csv" if file == name => "pharmacy,days,hours,from,to\nrein,sun,{cell},,\n"
-    "duty.csv" if file == name => "pharmacy,hours,from,to\nrein,{cell},2027-03-06,\n"
-    "towns.csv" | "pharmacies.csv" => example_file(name)
-    else => copy example_file(name).lines()[0]
-  }) catch e {
+  row = if file == "duty.csv" { "rein,{cell},2027-03-06," } else { "rein,sun,{cell},," }
+  directory = example_directory([:only_row(file, row)]) catch e {
     expect e.file == file and e.line == 2
     return :refused(e.message.trim_prefix("hours is \"{cell}\", but has to be "))
   }

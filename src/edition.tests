@@ -1,8 +1,7 @@
-import ./fixtures { example_file, hours_of, this_year, village_timetable }
+import ./fixtures { hours_of, phrases_of, this_year, village_timetable }
 
 fn german_with(before: Str, after: Str) -> Edition {
-  phrases = Phrases.parse(:de, example_file("phrases/de.csv").replace(before, after))
-  Edition { phrases, year: this_year }
+  Edition { phrases: phrases_of(:de, [:replace(before, after)]), year: this_year }
 }
 
 test "a phrase that makes one day look like several is refused" {

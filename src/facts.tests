@@ -1,8 +1,8 @@
-import ./fixtures { day_of, example_file, this_year }
+import ./fixtures { day_of, example_directory, this_year }
 
 // Says where the example's page for a town sends a reader on a date.
 fn sent_to(town: Str, date: Str) -> Text {
-  directory = Directory.load(this_year, name => example_file(name))
+  directory = example_directory()
   at = directory.towns.find_where(each => each.id == town) else panic("it's in the example")
   referrals = match Survey.new(directory, this_year).facts(at) {
     :listings(listings) => listings.flat_map(listing => listing.closed_days)
@@ -32,14 +32,10 @@ test sent_to {
 }
 
 test "a town lists its own pharmacies, and measures the way there and not the way back" {
-  directory = Directory.load(
-    this_year,
-    name => example_file(name) + match name {
-      "pharmacies.csv" => "late,ilanz,Late,,\n"
-      "travel.csv" => "domat,chur,12\n"
-      else => ""
-    },
-  )
+  directory = example_directory([
+    :add_row("pharmacies.csv", "late,ilanz,Late,,"),
+    :add_row("travel.csv", "domat,chur,12"),
+  ])
   survey = Survey.new(directory, this_year)
 
   :listings(in_ilanz) = survey.facts(2) else panic("Ilanz has pharmacies")

@@ -1,6 +1,7 @@
 // Shorthand that several modules' tests share.
 
 import time { Date }
+import ./directory { Directory }
 import ./hours { Hours }
 import ./phrases { Language, Phrases }
 import ./timetable { Days, Duty, Period, Row, Timetable }
@@ -96,13 +97,32 @@ pub fn SampleTimetable.timetable(self) -> Timetable {
 
 pub const example = embed "../example/"
 
-pub fn example_file(name: Str) -> Text {
-  file = example.first_where(each => each.0 == name) else panic("the example has that file")
-  file.1.utf8() else panic("the example is UTF-8")
+// A change to the example's files.
+pub type Edit =
+  | add_row(file: Text, row: Text)
+  | only_row(file: Text, row: Text)     // It takes the place of all the file's rows.
+  | replace(before: Text, after: Text)  // This applies to every file.
+
+pub fn example_file(name: Str, edits: [Edit] = []) -> Text {
+  found = example.first_where(each => each.0 == name) else panic("the example has that file")
+  var text: Text = found.1.utf8() else panic("the example is UTF-8")
+  for change in edits {
+    match change {
+      :add_row(file, line) => if file == name { text.add("{line}\n") }
+      :only_row(file, line) => if file == name { text = "{text.lines()[0]}\n{line}\n" }
+      :replace(before, after) => text = text.replace(before, after)
+    }
+  }
+
+  text
 }
 
-pub fn phrases_of(language: Language) -> Phrases {
-  Phrases.parse(language, example_file(language.file()))
+pub fn example_directory(edits: [Edit] = []) -> Directory {
+  Directory.load(this_year, name => example_file(name, edits))
+}
+
+pub fn phrases_of(language: Language, edits: [Edit] = []) -> Phrases {
+  Phrases.parse(language, example_file(language.file(), edits))
 }
 
 // A timetable that needs every kind of line.

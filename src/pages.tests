@@ -1,21 +1,21 @@
-import ./fixtures { example_file, this_year }
-import ./phrases { Language, Phrases }
+import ./fixtures { Edit, example_directory, phrases_of, this_year }
+import ./phrases { Language }
 
-// The example's site, with one piece of text in its files replaced.
-fn site(before: Str = "\n", after: Str = "\n") -> Map<Text, Text> {
-  directory = Directory.load(this_year, name => example_file(name).replace(before, after))
-  editions = Language.all.map(language => {
-    text = example_file(language.file()).replace(before, after)
-    Edition { phrases: Phrases.parse(language, text), year: this_year }
-  })
-
+// Returns the text of each of the site's files, and what `write_site` returns.
+fn build_example(edits: [Edit], languages: [Language]) -> (Map<Text, Text>, List<Text>) {
   var files = Map<Text, Text>()
-  _ = write_site(
-    Survey.new(directory, this_year),
-    editions,
+  stranded = write_site(
+    Survey.new(example_directory(edits), this_year),
+    languages.map(language => Edition { phrases: phrases_of(language, edits), year: this_year }),
     (path, text) => files[path] = text.utf8_lossy(),
   )
-  files
+  (files, stranded)
+}
+
+fn site() -> Map<Text, Text> { build_example([], Language.all).0 }
+
+fn site_with(before: Str, after: Str) -> Map<Text, Text> {
+  build_example([:replace(before, after)], Language.all).0
 }
 
 fn page(files: Map<Text, Text>, path: Str) -> Str { files.get(path) else panic("no page {path}") }
@@ -39,7 +39,7 @@ test "each language has an index, and a page and a guide for each town" {
 }
 
 test "the end of a night is followed by a pharmacy that opens later" {
-  expect page(site("2027-06-28,2027-07-04", "2027-07-03,"), "de/towns/disentis.html").contains(
+  expect page(site_with("2027-06-28,2027-07-04", "2027-07-03,"), "de/towns/disentis.html").contains(
     "<td>4. Juli</td><td><p><a href='./ilanz.html#rein'>Apoteca dil Rein</a>, Ilanz (33 Min. entfernt)"
       + "<br><span class='hours'>00:00–08:00</span></p>"
       + "<p>Zu anderen Zeiten: <a href='./chur.html#calanda'>"
@@ -47,25 +47,25 @@ test "the end of a night is followed by a pharmacy that opens later" {
 }
 
 test "a page says so if nothing open can be reached" {
-  files = site("thusis,bellinzona,70\ndisentis,bellinzona,85\n", "")
+  files = site_with("thusis,bellinzona,70\ndisentis,bellinzona,85\n", "")
   expect page(files, "de/towns/bellinzona.html")
     .contains("Keine andere erreichbare Apotheke ist offen.")
 }
 
 test "a town with no pharmacy doesn't speak of another one" {
-  domat = page(site("chur,domat,9\ndomat,ilanz,26\n", ""), "de/towns/domat.html")
+  domat = page(site_with("chur,domat,9\ndomat,ilanz,26\n", ""), "de/towns/domat.html")
   expect domat.contains("<p>Keine erreichbare Apotheke ist offen.</p>")
   expect not domat.contains("Keine andere")
 }
 
 test "the editor's text can't become markup" {
-  chur = page(site("Calanda-Apotheke", "<b>Calanda"), "de/towns/chur.html")
+  chur = page(site_with("Calanda-Apotheke", "<b>Calanda"), "de/towns/chur.html")
   expect chur.contains("&lt;b&gt;Calanda") and not chur.contains("<b>")
 }
 
 test "nor can it in a guide" {
   text = each("Calanda-Apotheke", "Beispielgasse", "081 000 00 01", "Chur,", "Keine erreichbare")
-  domat = page(site(text, "<i>{text}"), "de/guides/domat.html")
+  domat = page(site_with(text, "<i>{text}"), "de/guides/domat.html")
   expect domat.contains("&lt;i&gt;") and not domat.contains("<i>")
 }
 
@@ -106,18 +106,8 @@ test "a date in the calendar links to the guide that it shares, further down" {
 
 test "towns that are made side by side get their own pages, and are reported in order" {
   ids = List.filled_by(towns_at_once + 1, at => "t{at}")
-  added = ids.map(id => "{id},GR,{id},,,,\n").join("")
-  directory = Directory.load(
-    this_year,
-    name => example_file(name) + if name == "towns.csv" { added } else { "" },
-  )
-  edition = Edition { phrases: fixtures.phrases_of(:de), year: this_year }
-  var files = Map<Text, Text>()
-  stranded = write_site(
-    Survey.new(directory, this_year),
-    [edition],
-    (path, text) => files[path] = text.utf8_lossy(),
-  )
+  added = ids.map(id => Edit.add_row("towns.csv", "{id},GR,{id},,,,"))
+  (files, stranded) = build_example(added, [:de])
 
   expect stranded == ids
   for folder in ["towns", "guides"] {

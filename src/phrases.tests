@@ -4,9 +4,7 @@ test "each of the example's tables is complete" {
   expect phrases_of(each(Language.all)).say(:overnight, ["a", "b"]).starts_with("a–b ")
 }
 
-fn german_with(before: Str, after: Str) -> Phrases {
-  Phrases.parse(:de, example_file("phrases/de.csv").replace(before, after))
-}
+fn german_with(before: Str, after: Str) -> Phrases { phrases_of(:de, [:replace(before, after)]) }
 
 test "a language chooses the order of its placeholders" {
   expect german_with(`{days} {month}`, `{month}: {days}`).say(:date, ["3.", "Mai"]) == "Mai: 3."
