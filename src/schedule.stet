@@ -129,12 +129,12 @@ fn group(days: [Day], open: [Hours]) -> List<Dated> {
 }
 
 // The commonest week is the usual one. Each other week becomes a season if that's shorter than
-// listing its dates. Brief stretches are weighed apart from any season that has the same week.
+// listing its dates. Brief phases are weighed apart from any season that has the same week.
 fn choose_weekly(timetable: Timetable, calendar: Calendar, holidays: [Day], year: Year) -> Weekly {
   var days_by_kind = Map<(Week, Bool), List<Day>>(), brief = Set<Day>()
-  for stretch in timetable.stretches(year) {
-    days_by_kind.get_or_insert((stretch.week, stretch.is_brief), []).extend(stretch.days)
-    if stretch.is_brief { brief.extend(stretch.days) }
+  for phase in timetable.phases(year) {
+    days_by_kind.get_or_insert((phase.week, phase.is_brief), []).extend(phase.days)
+    if phase.is_brief { brief.extend(phase.days) }
   }
 
   by_size = days_by_kind.entry_list().sorted_by(entry => -entry.value.size)

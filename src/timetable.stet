@@ -88,8 +88,9 @@ pub fn Row.lacks_holiday(self, holidays: Set<Date>, year: Year) -> Bool {
     and not holidays.any(date => period.has(date))
 }
 
+// How many dates it's in force on. Weekly hours outlast any period.
 fn Row.length(self) -> Int {
-  @period.map(period => time.days_between(period.first, period.last)) else Int.max_value()
+  @period.map(period => time.days_between(period.first, period.last) + 1) else Int.max_value()
 }
 
 // Of two rows that apply on a date, the shorter one counts. They can only be equally long on a
@@ -192,29 +193,29 @@ fn Timetable.week_where(self, is_in_force: fn(Row) -> Bool) -> Week {
 // The hours that have no dates.
 pub fn Timetable.plain_week(self) -> Week { @week_where(row => row.period is none) }
 
-// Whether a row gives weekdays their hours for less than a week. Its length leaves out one end.
-fn Row.is_brief(self) -> Bool { not @days.weekdays.is_empty() and @length() < 6 }
+// Whether a row gives weekdays their hours for less than a week.
+fn Row.is_brief(self) -> Bool { not @days.weekdays.is_empty() and @length() < 7 }
 
 // Consecutive days for which the rows in force give the same week. It's brief if it's less than a
 // week, and a brief row is in force throughout. So what's left of a long season isn't.
-pub data Stretch { days: List<Day>, week: Week, is_brief: Bool }
+pub data Phase { days: List<Day>, week: Week, is_brief: Bool }
 
 // Splits the year wherever the week changes.
-pub fn Timetable.stretches(self, year: Year) -> List<Stretch> {
-  var found = List<Stretch>()
+pub fn Timetable.phases(self, year: Year) -> List<Phase> {
+  var found = List<Phase>()
   for day in year.days() {
     date = year.date(day)
     is_new =
       day == 0 or @rows.any(row => row.is_in_force(date) != row.is_in_force(year.date(day - 1)))
     if is_new {
       week = @week_where(row => row.is_in_force(date))
-      if found.last()?.week != week { found.push(Stretch { days: [], week, is_brief: true }) }
+      if found.last()?.week != week { found.push(Phase { days: [], week, is_brief: true }) }
     }
 
-    edit stretch = found[found.size - 1]
-    stretch.days.push(day)
-    stretch.is_brief = stretch.is_brief
-      and stretch.days.size < 7
+    edit phase = found[found.size - 1]
+    phase.days.push(day)
+    phase.is_brief = phase.is_brief
+      and phase.days.size < 7
       and @rows.any(row => row.is_in_force(date) and row.is_brief())
   }
 

@@ -104,8 +104,8 @@ expect row("mon-fri", "08:00-12:00").clashes_with(row("thu", "14:00-18:00"))
 
 test "a season splits the year in three" {
   rows: List<Row> = [row("mon-sat", "08:00-18:00"), row("sat", "closed", "2027-07-01..2027-08-31")]
-  stretches = Timetable { rows }.stretches(this_year)
-  expect stretches.map(stretch => stretch.days[0]) == [0, day_of("07-01"), day_of("09-01")]
-  expect stretches.map(stretch => stretch.week[5].size) == [1, 0, 1]
-  expect stretches[1].week[0] == hours_of("08:00-18:00")
+  phases = Timetable { rows }.phases(this_year)
+  expect phases.map(phase => phase.days[0]) == [0, day_of("07-01"), day_of("09-01")]
+  expect phases.map(phase => phase.week[5].size) == [1, 0, 1]
+  expect phases[1].week[0] == hours_of("08:00-18:00")
 }
