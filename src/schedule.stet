@@ -1,6 +1,8 @@
 // A pharmacy's year as it's printed: a usual week, its seasons, single dates and duty. It's the
 // same in every language.
 
+part seasons
+
 import ./calendar { Calendar }
 import ./hours { Hours, Minute }
 import ./timetable { Timetable }
@@ -126,66 +128,4 @@ fn group(days: [Day], open: [Hours]) -> List<Dated> {
   }
 
   kinds.map(kind => Dated { days: days.filter(day => open[day] == kind), hours: kind })
-}
-
-// The commonest week is the usual one. Each other week becomes a season if that's shorter than
-// listing its dates. Brief phases are weighed apart from any season that has the same week.
-fn choose_weekly(timetable: Timetable, calendar: Calendar, holidays: [Day], year: Year) -> Weekly {
-  var days_by_kind = Map<(Week, Bool), List<Day>>(), brief = Set<Day>()
-  for phase in timetable.phases(year) {
-    days_by_kind.get_or_insert((phase.week, phase.is_brief), []).extend(phase.days)
-    if phase.is_brief { brief.extend(phase.days) }
-  }
-
-  by_size = days_by_kind.entry_list().sorted_by(entry => -entry.value.size)
-  usual = by_size[0].key.0
-  var best = Weekly { usual: week.condense(usual, Weekday.all) }
-  var best_length = complete(best, calendar, holidays, year).length(brief)
-  var taken = Set.of(by_size[0].value)
-
-  // A row that brings back the weekly hours needs no line. It's a gap in its season.
-  if usual == timetable.plain_week() and days_by_kind.get((usual, true)) is some(days) {
-    taken.extend(days)
-  }
-
-  for entry in by_size[1..] {
-    open = entry.key.0
-    free = entry.value.filter(day => not taken.has(day))
-    changed = free
-      .map(day => year.weekday(day))
-      .filter(weekday => open[Int(weekday)] != usual[Int(weekday)])
-    if changed.is_empty() { continue }
-
-    // A season goes on through a break of less than a week, such as a date with hours of its own.
-    days = bridged(free, (gap, next) => next - gap < 7 and not taken.has(gap))
-    season = Season { days, clauses: week.condense(open, changed) }
-    trial = Weekly { ..best, seasons: (best.seasons + [season]).sorted_by(each => each.days[0]) }
-    length = complete(trial, calendar, holidays, year).length(brief)
-    if length < best_length {
-      best = trial
-      best_length = length
-      taken.extend(season.days)
-    }
-  }
-
-  best
-}
-
-// A date is two words, and a range is two dates.
-fn dates_length(days: [Day]) -> Int {
-  runs(days).sum(((first, last)) => if first == last { 2 } else { 4 })
-}
-
-// The words in the lines that depend on the choice of seasons. Hours that `brief` days share with
-// others count twice, or a short season would lose its line to a row that happens to have its
-// hours.
-fn Schedule.length(self, brief: Set<Day>) -> Int {
-  shared = @other_dates.filter(line => 0 < line.days.count(day => brief.has(day)) < line.days.size)
-  shared.sum(line => week.hours_length(line.hours))
-    + @weekly.seasons.sum(
-      each => dates_length(each.days) + each.clauses.sum(clause => clause.length())
-    )
-    + (@holidays + @other_dates).sum(
-      line => dates_length(line.days) + week.hours_length(line.hours)
-    )
 }

@@ -58,7 +58,7 @@ pub fn Row.clashes_with(self, other: Row) -> Bool {
   }
 }
 
-fn Row.is_in_force(self, date: Date) -> Bool { @period is not some(period) or period.has(date) }
+pub fn Row.is_in_force(self, date: Date) -> Bool { @period is not some(period) or period.has(date) }
 
 // A row that closes a weekday closes a holiday on it too, or a pharmacy that's away for two weeks
 // would still be listed with its holiday hours.
@@ -89,7 +89,7 @@ pub fn Row.lacks_holiday(self, holidays: Set<Date>, year: Year) -> Bool {
 }
 
 // How many dates it's in force on. Weekly hours outlast any period.
-fn Row.length(self) -> Int {
+pub fn Row.length(self) -> Int {
   @period.map(period => time.days_between(period.first, period.last) + 1) else Int.max_value()
 }
 
@@ -193,12 +193,8 @@ fn Timetable.week_where(self, is_in_force: fn(Row) -> Bool) -> Week {
 // The hours that have no dates.
 pub fn Timetable.plain_week(self) -> Week { @week_where(row => row.period is none) }
 
-// Whether a row gives weekdays their hours for less than a week.
-fn Row.is_brief(self) -> Bool { not @days.weekdays.is_empty() and @length() < 7 }
-
-// Consecutive days for which the rows in force give the same week. It's brief if it's less than a
-// week, and a brief row is in force throughout. So what's left of a long season isn't.
-pub data Phase { days: List<Day>, week: Week, is_brief: Bool }
+// Consecutive days for which the rows in force give the same week.
+pub data Phase { days: List<Day>, week: Week }
 
 // Splits the year wherever the week changes.
 pub fn Timetable.phases(self, year: Year) -> List<Phase> {
@@ -209,14 +205,10 @@ pub fn Timetable.phases(self, year: Year) -> List<Phase> {
       day == 0 or @rows.any(row => row.is_in_force(date) != row.is_in_force(year.date(day - 1)))
     if is_new {
       week = @week_where(row => row.is_in_force(date))
-      if found.last()?.week != week { found.push(Phase { days: [], week, is_brief: true }) }
+      if found.last()?.week != week { found.push(Phase { days: [], week }) }
     }
 
-    edit phase = found[found.size - 1]
-    phase.days.push(day)
-    phase.is_brief = phase.is_brief
-      and phase.days.size < 7
-      and @rows.any(row => row.is_in_force(date) and row.is_brief())
+    found[found.size - 1].days.push(day)
   }
 
   found
