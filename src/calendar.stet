@@ -43,7 +43,7 @@ pub spec fn Calendar.first_shut(self, day: Int, minute: Int) -> Int {
 }
 
 // Until when the night before this date lasts, or else 0. The date may be one past the last.
-pub fn Calendar.night_ends(self, day: Size) -> Minute {
+pub fn Calendar.night_before_ends(self, day: Size) -> Minute {
   if day == 0 { return @carried_over }
   max(hours.overrun(@regular[day - 1]), hours.overrun(@duty[day - 1]))
 }
@@ -52,7 +52,7 @@ pub fn Calendar.night_ends(self, day: Size) -> Minute {
 pub fn Calendar.left_over(self) -> Hours {
   claim every minute: Int { covers(result, minute) == @is_open_at(@regular.size, minute) }
 
-  end = @night_ends(@regular.size)
+  end = @night_before_ends(@regular.size)
   if end > 0 { [Span { start: 0, end }] } else { [] }
 }
 
@@ -75,7 +75,7 @@ pub fn Calendar.is_open_on(self, day: Day) -> Bool {
   require day < @regular.size
   claim result == any minute in 0..midnight { @is_open_at(day, minute) }
 
-  @opens_on(day) or @night_ends(day) > 0
+  @opens_on(day) or @night_before_ends(day) > 0
 }
 
 // Night duty usually ends by the first of these, and begins no sooner than the second.
@@ -87,7 +87,7 @@ pub fn Calendar.is_open_by_day(self, day: Day) -> Bool {
   require day < @regular.size
   claim result == any minute in 9 * 60..17 * 60 { @is_open_at(day, minute) }
 
-  @night_ends(day) > daytime_begins or is_by_day(@regular[day]) or is_by_day(@duty[day])
+  @night_before_ends(day) > daytime_begins or is_by_day(@regular[day]) or is_by_day(@duty[day])
 }
 
 fn is_by_day(open: Hours) -> Bool {
@@ -110,8 +110,8 @@ pub fn Calendar.hours_on(self, day: Day) -> Hours {
 
   var spans =
     (@regular[day] + @duty[day]).map(span => Span { ..span, end: min(span.end, midnight) })
-  night_ends = @night_ends(day)
-  if night_ends > 0 { spans.push(Span { start: 0, end: night_ends }) }
+  end = @night_before_ends(day)
+  if end > 0 { spans.push(Span { start: 0, end }) }
   open = hours.merged(spans)
 
   prove every span in open { covers(open, span.end - 1) }

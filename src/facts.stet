@@ -96,26 +96,26 @@ spec fn Survey.are_its_pharmacies(self, listings: [Listing], town: Size) -> Bool
 
 // Whether a reader in this town who follows the suggestion finds an open door, after as long a trip
 // as it says.
-spec fn Survey.can_be_followed(self, found: Suggestion, town: Size, day: Day) -> Bool {
-  @is_open(found.pharmacy, day)
+spec fn Survey.is_true_suggestion(self, found: Suggestion, town: Size, day: Day) -> Bool {
+  @is_open_on(found.pharmacy, day)
     and @directory.pharmacies.get(found.pharmacy) is some(pharmacy)
     and is_quickest(found.minutes, @directory.links, town, pharmacy.town)
 }
 
-spec fn Survey.is_open(self, pharmacy: Int, day: Day) -> Bool {
+spec fn Survey.is_open_on(self, pharmacy: Int, day: Day) -> Bool {
   0 <= pharmacy < @calendars.size
     and any minute in 0..midnight { @calendars[pharmacy].is_open_at(day, minute) }
 }
 
 // Whether nobody is sent to a shut door, or further than some way to an open one, or nowhere
 // although there is such a way.
-spec fn Survey.is_sound(self, advice: Advice, town: Size, day: Day, closed: Size?) -> Bool {
-  (advice.nearest is not some(first) or @can_be_followed(first, town, day))
-    and (advice.other_times is not some(second) or @can_be_followed(second, town, day))
+spec fn Survey.is_sound_advice(self, advice: Advice, town: Size, day: Day, closed: Size?) -> Bool {
+  (advice.nearest is not some(first) or @is_true_suggestion(first, town, day))
+    and (advice.other_times is not some(second) or @is_true_suggestion(second, town, day))
     and every other, pharmacy in @directory.pharmacies {
       every chain: Chain {
         if other != closed
-            and @is_open(other, day)
+            and @is_open_on(other, day)
             and leads(chain.journeys, @directory.links, town, pharmacy.town) {
           advice.nearest is some(found) and found.minutes <= chain.minutes()
         }
@@ -123,9 +123,9 @@ spec fn Survey.is_sound(self, advice: Advice, town: Size, day: Day, closed: Size
     }
 }
 
-spec fn Survey.are_sound(self, referrals: [Referral], town: Size, closed: Size?) -> Bool {
+spec fn Survey.are_sound_referrals(self, referrals: [Referral], town: Size, closed: Size?) -> Bool {
   every referral in referrals {
-    every day in referral.days { @is_sound(referral.advice, town, day, closed) }
+    every day in referral.days { @is_sound_advice(referral.advice, town, day, closed) }
   }
 }
 
@@ -138,7 +138,7 @@ pub fn Survey.facts(self, town: Size) -> Facts {
     every listing in listings {
       listing.schedule.expand(@year) == @calendars[listing.pharmacy]
         and listing.closed_days == @referrals(@nearby(town), listing.pharmacy)
-        and @are_sound(listing.closed_days, town, listing.pharmacy)
+        and @are_sound_referrals(listing.closed_days, town, listing.pharmacy)
     }
   }
 
@@ -169,7 +169,7 @@ pub fn Survey.facts(self, town: Size) -> Facts {
   }
 
   claim if result is :no_pharmacy(referrals) {
-    referrals == @referrals(@nearby(town), none) and @are_sound(referrals, town, none)
+    referrals == @referrals(@nearby(town), none) and @are_sound_referrals(referrals, town, none)
   }
 
   nearby = @nearby(town)
@@ -227,7 +227,7 @@ fn Survey.referrals(self, nearby: Nearby, pharmacy: Size?) -> List<Referral> {
   }
 
   claim every town: Size {
-    if @is_measured_from(nearby, town) { @are_sound(result, town, pharmacy) }
+    if @is_measured_from(nearby, town) { @are_sound_referrals(result, town, pharmacy) }
   }
 
   var referrals = List<Referral>()
@@ -250,7 +250,13 @@ spec fn Survey.is_open_at(self, pharmacy: Int, day: Int, minute: Int) -> Bool {
 
 // Whether the door is open in this minute, the trip takes as long as it says, and the minute is
 // marked exactly if the door would be shut without its duties.
-spec fn Survey.is_true_of(self, found: Destination, town: Size, day: Int, minute: Int) -> Bool {
+spec fn Survey.is_true_destination(
+  self,
+  found: Destination,
+  town: Size,
+  day: Int,
+  minute: Int,
+) -> Bool {
   @is_open_at(found.pharmacy, day, minute)
     and is_quickest(
       found.minutes,
@@ -263,7 +269,13 @@ spec fn Survey.is_true_of(self, found: Destination, town: Size, day: Int, minute
 
 // Whether nobody is sent further than some way to an open door, or nowhere although there's such a
 // way.
-spec fn Survey.is_nearest(self, choice: Destination?, town: Size, day: Int, minute: Int) -> Bool {
+spec fn Survey.is_nearest_destination(
+  self,
+  choice: Destination?,
+  town: Size,
+  day: Int,
+  minute: Int,
+) -> Bool {
   every other, pharmacy in @directory.pharmacies {
     every chain: Chain {
       if @is_open_at(other, day, minute)
@@ -275,7 +287,13 @@ spec fn Survey.is_nearest(self, choice: Destination?, town: Size, day: Int, minu
 }
 
 // Whether of the open ones that are equally near, it stays open longest, and then is listed first.
-spec fn Survey.wins_ties(self, found: Destination, town: Size, day: Day, minute: Int) -> Bool {
+spec fn Survey.destination_wins_ties(
+  self,
+  found: Destination,
+  town: Size,
+  day: Day,
+  minute: Int,
+) -> Bool {
   found.pharmacy < @calendars.size and every other, pharmacy in @directory.pharmacies {
     if @is_open_at(other, day, minute)
         and is_quickest(found.minutes, @directory.links, town, pharmacy.town) {
@@ -286,10 +304,17 @@ spec fn Survey.wins_ties(self, found: Destination, town: Size, day: Day, minute:
   }
 }
 
-spec fn Survey.is_right(self, choice: Destination?, town: Size, day: Day, minute: Int) -> Bool {
-  @is_nearest(choice, town, day, minute)
+spec fn Survey.is_best_destination(
+  self,
+  choice: Destination?,
+  town: Size,
+  day: Day,
+  minute: Int,
+) -> Bool {
+  @is_nearest_destination(choice, town, day, minute)
     and (choice is not some(found)
-      or (@is_true_of(found, town, day, minute) and @wins_ties(found, town, day, minute)))
+      or (@is_true_destination(found, town, day, minute)
+        and @destination_wins_ties(found, town, day, minute)))
 }
 
 // Whether what a stretch says is still true in this minute of the next date, and sends nobody
@@ -297,8 +322,8 @@ spec fn Survey.is_right(self, choice: Destination?, town: Size, day: Day, minute
 // that night.
 spec fn Survey.still_holds(self, choice: Destination?, town: Size, day: Day, minute: Int) -> Bool {
   choice is some(found)
-    and @is_true_of(found, town, day + 1, minute)
-    and @is_nearest(choice, town, day + 1, minute)
+    and @is_true_destination(found, town, day + 1, minute)
+    and @is_nearest_destination(choice, town, day + 1, minute)
 }
 
 // Whether it holds in each minute past midnight, and only ends then if it no longer holds or has
@@ -313,13 +338,13 @@ spec fn Survey.is_guide(self, stretches: [Stretch], town: Size, day: Day) -> Boo
   guide.divide_a_date(stretches)
     and (every stretch in stretches {
       every minute in stretch.span.start..min(stretch.span.end, midnight) {
-        @is_right(stretch.destination, town, day, minute)
+        @is_best_destination(stretch.destination, town, day, minute)
       }
     })
     and every stretch in stretches { @ends_with_its_night(stretch, town, day) }
 }
 
-proof fn best_is_right(
+proof fn doors_tell_what_is_best(
   survey: Survey,
   nearby: Nearby,
   choice: Destination?,
@@ -328,8 +353,8 @@ proof fn best_is_right(
   minute: Int,
 ) {
   require survey.is_measured_from(nearby, town), day < survey.doors.size, 0 <= minute < midnight
-  require guide.is_best(choice, nearby.times, survey.doors[day], minute)
-  claim survey.is_right(choice, town, day, minute)
+  require guide.is_best_by_doors(choice, nearby.times, survey.doors[day], minute)
+  claim survey.is_best_destination(choice, town, day, minute)
 }
 
 proof fn doors_tell_what_holds(
@@ -341,7 +366,7 @@ proof fn doors_tell_what_holds(
   minute: Int,
 ) {
   require survey.is_measured_from(nearby, town), day + 1 < survey.doors.size, 0 <= minute < midnight
-  claim guide.still_holds(choice, nearby.times, survey.doors[day + 1], minute)
+  claim guide.still_holds_by_doors(choice, nearby.times, survey.doors[day + 1], minute)
     == survey.still_holds(choice, town, day, minute)
 }
 
@@ -358,15 +383,15 @@ fn Survey.stretches(self, nearby: Nearby, day: Day) -> List<Stretch> {
   } by {
     prove every stretch in found {
       every minute in stretch.span.start..min(stretch.span.end, midnight) {
-        @is_right(stretch.destination, town, day, minute)
+        @is_best_destination(stretch.destination, town, day, minute)
       }
     } by {
-      best_is_right(self, nearby, stretch.destination, town, day, minute)
+      doors_tell_what_is_best(self, nearby, stretch.destination, town, day, minute)
     }
 
     prove every stretch in found { @ends_with_its_night(stretch, town, day) } by {
       prove every minute in 0..midnight {
-        guide.still_holds(stretch.destination, nearby.times, @doors[day + 1], minute)
+        guide.still_holds_by_doors(stretch.destination, nearby.times, @doors[day + 1], minute)
           == @still_holds(stretch.destination, town, day, minute)
       } by {
         doors_tell_what_holds(self, nearby, stretch.destination, town, day, minute)

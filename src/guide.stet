@@ -1,4 +1,8 @@
 // Divides a date into stretches, each with the pharmacy to go to from one town.
+//
+// The specs here that end in `_by_doors` say what this code does with the doors and travel times
+// that it's given, right or wrong. Survey has the same rules in terms of the editor's calendars and
+// journeys, and proves them from these. Both are needed, so don't merge them.
 
 import ./alternatives { Nearby }
 import ./door { Door }
@@ -51,7 +55,7 @@ spec fn Destination.wins_over(
   longer_by > 0 or (longer_by == 0 and @pharmacy <= other)
 }
 
-pub spec fn is_best(
+pub spec fn is_best_by_doors(
   choice: Destination?,
   times: [Int?],
   doors: [Frozen<Door>],
@@ -66,7 +70,7 @@ pub spec fn is_best(
 }
 
 // Whether it's open in this minute with the same mark, and no nearer one is. Ties don't count.
-pub spec fn still_holds(
+pub spec fn still_holds_by_doors(
   choice: Destination?,
   times: [Int?],
   doors: [Frozen<Door>],
@@ -82,10 +86,18 @@ pub spec fn still_holds(
 }
 
 // Whether a stretch that reaches midnight goes on for just as long as it holds, up to 24 hours.
-pub spec fn Stretch.ends_with_its_night(self, times: [Int?], next_doors: [Frozen<Door>]) -> Bool {
+pub spec fn Stretch.ends_with_its_night_by_doors(
+  self,
+  times: [Int?],
+  next_doors: [Frozen<Door>],
+) -> Bool {
   end = @span.end - midnight
-  (every minute in 0..end { still_holds(@destination, times, next_doors, minute) })
-    and if 0 <= end < @span.start { not still_holds(@destination, times, next_doors, end) }
+  (every minute in 0..end {
+    still_holds_by_doors(@destination, times, next_doors, minute)
+  })
+    and if 0 <= end < @span.start {
+      not still_holds_by_doors(@destination, times, next_doors, end)
+    }
 }
 
 // `doors` has each pharmacy's door on the date, and `next_doors` on the date after it.
@@ -99,17 +111,19 @@ pub fn stretches(
   claim divide_a_date(result)
   claim every stretch in result {
     every minute in stretch.span.start..min(stretch.span.end, midnight) {
-      is_best(stretch.destination, nearby.times, doors, minute)
+      is_best_by_doors(stretch.destination, nearby.times, doors, minute)
     }
   }
 
-  claim every stretch in result { stretch.ends_with_its_night(nearby.times, next_doors) }
+  claim every stretch in result {
+    stretch.ends_with_its_night_by_doors(nearby.times, next_doors)
+  }
 
   var found = until_midnight(nearby, doors)
   edit last = found[found.size - 1]
   if last.destination is some(destination) {
     // It lasts 24 hours at most.
-    last.span.end = midnight + min(night_ends(destination, nearby, next_doors), last.span.start)
+    last.span.end = midnight + min(runs_on_until(destination, nearby, next_doors), last.span.start)
   }
 
   found
@@ -117,15 +131,18 @@ pub fn stretches(
 
 // Returns the time on the next date at which its door shuts, its mark changes or a nearer door
 // opens. That's 0 if it can't run on past midnight at all.
-fn night_ends(destination: Destination, nearby: Nearby, next_doors: [Frozen<Door>]) -> Int {
+fn runs_on_until(destination: Destination, nearby: Nearby, next_doors: [Frozen<Door>]) -> Int {
   proved require next_doors.size == nearby.times.size
   proved require every door in next_doors { door.is_tidy() }
   proved require destination.pharmacy < nearby.times.size
     and nearby.times[destination.pharmacy] == destination.minutes
   claim 0 <= result <= midnight
-  claim every minute in 0..result { still_holds(destination, nearby.times, next_doors, minute) }
+  claim every minute in 0..result {
+    still_holds_by_doors(destination, nearby.times, next_doors, minute)
+  }
+
   claim if result < midnight {
-    not still_holds(destination, nearby.times, next_doors, result)
+    not still_holds_by_doors(destination, nearby.times, next_doors, result)
   }
 
   door = next_doors[destination.pharmacy]
@@ -155,7 +172,7 @@ fn until_midnight(nearby: Nearby, doors: [Frozen<Door>]) -> List<Stretch> {
   claim result.size > 0 and result[result.size - 1].span.end == midnight
   claim every stretch in result {
     every minute in stretch.span.start..stretch.span.end {
-      is_best(stretch.destination, nearby.times, doors, minute)
+      is_best_by_doors(stretch.destination, nearby.times, doors, minute)
     }
   }
 
@@ -171,7 +188,7 @@ fn until_midnight(nearby: Nearby, doors: [Frozen<Door>]) -> List<Stretch> {
     // Each is right in all of its minutes.
     invariant every stretch in found {
       every minute in stretch.span.start..stretch.span.end {
-        is_best(stretch.destination, nearby.times, doors, minute)
+        is_best_by_doors(stretch.destination, nearby.times, doors, minute)
       }
     }
 
@@ -201,7 +218,7 @@ spec fn is_steady(door: Door, start: Int, end: Int) -> Bool {
 fn choose(nearby: Nearby, doors: [Frozen<Door>], minute: Minute) -> (Destination?, Int) {
   proved require doors.size == nearby.times.size and every door in doors { door.is_tidy() }
   claim minute < result.1 <= midnight
-  claim every later in minute..result.1 { is_best(result.0, nearby.times, doors, later) }
+  claim every later in minute..result.1 { is_best_by_doors(result.0, nearby.times, doors, later) }
 
   routes = nearby.routes
   var best: Destination? = none, best_shuts_at: Int = minute, end = midnight
