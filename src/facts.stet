@@ -1,38 +1,19 @@
 // All that a town's pages state, worked out once and in no language. Each edition only words it.
 
-import ./alternatives { Advice, Nearby, Suggestion }
+part facts/closed_days, facts/closed_day_rules
+
+import ./alternatives { Nearby }
 import ./calendar { Calendar }
 import ./directory { Directory, are_consistent }
 import ./door { Door }
 import ./guide { Destination, Stretch }
 import ./hours { midnight }
-import ./schedule { Schedule }
 import ./timetable { Timetable }
 import ./travel { Chain, Roads, is_quickest, leads }
 import ./year { Day, Year }
 
-// Where to go on these dates.
-pub data Referral { days: List<Day>, advice: Advice }
-
-pub data Listing { pharmacy: Size, schedule: Schedule, closed_days: List<Referral> }
-
-spec fn Listing.lists_as_closed(self, day: Day) -> Bool {
-  any referral in @closed_days { referral.days.has(day) }
-}
-
-pub type Facts = listings(List<Listing>) | no_pharmacy(List<Referral>)
-
 // Where to go at each hour of these dates.
 pub data Guide { days: List<Day>, stretches: List<Stretch> }
-
-// Whether there's a closed day with no alternative.
-pub fn Facts.has_dead_end(self) -> Bool {
-  match self {
-    :listings(listings) =>
-      listings.any(each => each.closed_days.any(row => row.advice.nearest is none))
-    :no_pharmacy(referrals) => referrals.any(each => each.advice.nearest is none)
-  }
-}
 
 // A directory, with each pharmacy's calendar for one year.
 pub type Survey {
@@ -81,167 +62,6 @@ fn Survey.nearby(self, town: Size) -> Nearby {
 
   times = @roads.times_from(town)
   Nearby.new(@directory.pharmacies.map(pharmacy => times[pharmacy.town]))
-}
-
-// Whether these are the town's own pharmacies, all of them and in their order.
-spec fn Survey.are_its_pharmacies(self, listings: [Listing], town: Size) -> Bool {
-  (every listing in listings { @directory.pharmacies.get(listing.pharmacy)?.town == town })
-    and (every i in 1..listings.size { listings[i - 1].pharmacy < listings[i].pharmacy })
-    and every at, pharmacy in @directory.pharmacies {
-      if pharmacy.town == town {
-        any listing in listings { listing.pharmacy == at }
-      }
-    }
-}
-
-// Whether a reader in this town who follows the suggestion finds an open door, after as long a trip
-// as it says.
-spec fn Survey.is_true_suggestion(self, found: Suggestion, town: Size, day: Day) -> Bool {
-  @is_open_on(found.pharmacy, day)
-    and @directory.pharmacies.get(found.pharmacy) is some(pharmacy)
-    and is_quickest(found.minutes, @directory.links, town, pharmacy.town)
-}
-
-spec fn Survey.is_open_on(self, pharmacy: Int, day: Day) -> Bool {
-  0 <= pharmacy < @calendars.size
-    and any minute in 0..midnight { @calendars[pharmacy].is_open_at(day, minute) }
-}
-
-// Whether nobody is sent to a shut door, or further than some way to an open one, or nowhere
-// although there is such a way.
-spec fn Survey.is_sound_advice(self, advice: Advice, town: Size, day: Day, closed: Size?) -> Bool {
-  (advice.nearest is not some(first) or @is_true_suggestion(first, town, day))
-    and (advice.other_times is not some(second) or @is_true_suggestion(second, town, day))
-    and every other, pharmacy in @directory.pharmacies {
-      every chain: Chain {
-        if other != closed
-            and @is_open_on(other, day)
-            and leads(chain.journeys, @directory.links, town, pharmacy.town) {
-          advice.nearest is some(found) and found.minutes <= chain.minutes()
-        }
-      }
-    }
-}
-
-spec fn Survey.are_sound_referrals(self, referrals: [Referral], town: Size, closed: Size?) -> Bool {
-  every referral in referrals {
-    every day in referral.days { @is_sound_advice(referral.advice, town, day, closed) }
-  }
-}
-
-pub fn Survey.facts(self, town: Size) -> Facts {
-  claim (result is :listings(_)) == any pharmacy in @directory.pharmacies { pharmacy.town == town }
-  claim if result is :listings(listings) { @are_its_pharmacies(listings, town) }
-
-  // Each has its own schedule, and its own closed days as seen from this town.
-  claim if result is :listings(listings) {
-    every listing in listings {
-      listing.schedule.expand(@year) == @calendars[listing.pharmacy]
-        and listing.closed_days == @referrals(@nearby(town), listing.pharmacy)
-        and @are_sound_referrals(listing.closed_days, town, listing.pharmacy)
-    }
-  }
-
-  // So each schedule gives back exactly the minutes that the editor supplied.
-  claim if result is :listings(listings) {
-    every listing in listings {
-      @directory.pharmacies[listing.pharmacy].timetable.is_stated_by(
-        listing.schedule.expand(@year),
-        @year,
-      )
-    }
-  }
-
-  // No "afternoon" in them takes away an evening, and no "morning" a night.
-  claim if result is :listings(listings) {
-    every listing in listings { listing.schedule.weekly.hides_no_night() }
-  }
-
-  // A date is listed as closed exactly if those minutes leave the door shut from 09:00 to 17:00.
-  claim if result is :listings(listings) {
-    every listing in listings {
-      every day in 0..@year.size() {
-        listing.lists_as_closed(day) == every minute in 9 * 60..17 * 60 {
-          not listing.schedule.expand(@year).is_open_at(day, minute)
-        }
-      }
-    }
-  }
-
-  claim if result is :no_pharmacy(referrals) {
-    referrals == @referrals(@nearby(town), none) and @are_sound_referrals(referrals, town, none)
-  }
-
-  nearby = @nearby(town)
-  var listings = List<Listing>()
-  for at, pharmacy in @directory.pharmacies {
-    invariant every listing in listings {
-      listing.pharmacy < at and @directory.pharmacies[listing.pharmacy].town == town
-    }
-
-    invariant every earlier in 0..at {
-      if @directory.pharmacies[earlier].town == town {
-        any listing in listings { listing.pharmacy == earlier }
-      }
-    }
-
-    if pharmacy.town != town { continue }
-    listings.push(Listing {
-      pharmacy: at,
-      schedule: schedule.condense(pharmacy.timetable, @year),
-      closed_days: @referrals(nearby, at),
-    })
-  }
-
-  if listings.is_empty() { :no_pharmacy(@referrals(nearby, none)) } else { :listings(listings) }
-}
-
-// With no pharmacy, every day is a closed day.
-fn Survey.is_closed(self, pharmacy: Size?, day: Day) -> Bool {
-  claim result
-    == (pharmacy is not some(at)
-      or not any minute in 9 * 60..17 * 60 { @calendars[at].is_open_at(day, minute) })
-
-  pharmacy is not some(at) or not @calendars[at].is_open_by_day(day)
-}
-
-// Dates that have the same advice share a referral.
-fn Survey.referrals(self, nearby: Nearby, pharmacy: Size?) -> List<Referral> {
-  proved require nearby.times.size == @calendars.size
-  require pharmacy is not some(at) or at < @calendars.size
-
-  // No closed day is left out.
-  claim every day in 0..@year.size() {
-    if @is_closed(pharmacy, day) {
-      any referral in result { referral.days.has(day) }
-    }
-  }
-
-  // Each date that's listed is a closed day, and has the advice for that very date.
-  claim every referral in result {
-    every day in referral.days {
-      day < @year.size()
-        and @is_closed(pharmacy, day)
-        and referral.advice == nearby.advise(@calendars, day, pharmacy)
-    }
-  }
-
-  claim every town: Size {
-    if @is_measured_from(nearby, town) { @are_sound_referrals(result, town, pharmacy) }
-  }
-
-  var referrals = List<Referral>()
-  for day in 0..@year.size() {
-    if not @is_closed(pharmacy, day) { continue }
-    advice = nearby.advise(@calendars, day, pharmacy)
-    if referrals.find_where(referral => referral.advice == advice) is some(same) {
-      referrals[same].days.push(day)
-    } else {
-      referrals.push(Referral { days: [day], advice })
-    }
-  }
-
-  referrals
 }
 
 spec fn Survey.is_open_at(self, pharmacy: Int, day: Int, minute: Int) -> Bool {
