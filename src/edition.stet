@@ -1,8 +1,8 @@
 // The directory's wording in one language. The phrases are the editor's, and could run together so
 // that a text means something else. So each text is read back here before it's given out.
 
-import ./directory { Directory }
-import ./guide { Destination }
+import ./directory { Directory, Pharmacy }
+import ./guide { Stretch }
 import ./hours { Hours }
 import ./phrases { Phrases }
 import ./reading
@@ -50,14 +50,41 @@ pub fn Edition.hours(self, open: Hours) -> Text {
   text
 }
 
-// What follows the pharmacy's name in this town's guide, on a page and from the command alike.
-pub fn Edition.details(self, destination: Destination, town: Size, directory: Directory) -> Text {
-  pharmacy = directory.pharmacies[destination.pharmacy]
+// Where a pharmacy is for a reader in `town`. If it's elsewhere, the trip takes `minutes`.
+pub fn Edition.place(
+  self,
+  pharmacy: Pharmacy,
+  minutes: Int,
+  town: Size,
+  directory: Directory,
+) -> Text {
   var place = copy directory.towns[pharmacy.town].name(@phrases.language)
-  if pharmacy.town != town {
-    place.add(" ({@phrases.say(:travel_time, ["{destination.minutes}"])})")
+  if pharmacy.town != town { place.add(" ({@phrases.say(:travel_time, ["{minutes}"])})") }
+  place
+}
+
+// A stretch in words. The command prints its `text`, and a page marks up the same three parts.
+pub data GuideLine {
+  times: Text,
+  pharmacy: read Pharmacy?,
+  rest: Text,  // All that follows the pharmacy's name, or says that none is open.
+}
+
+pub fn GuideLine.text(self) -> Text { "{@times} {@pharmacy?.name else ""}{@rest}" }
+
+pub fn Edition.stretch(self, stretch: Stretch, town: Size, directory: Directory) -> GuideLine {
+  times = @hours([stretch.span])
+  destination = stretch.destination
+    else return GuideLine { times, pharmacy: none, rest: @phrases.say(:all_shut) }
+  pharmacy = directory.pharmacies[destination.pharmacy]
+  place = @place(pharmacy, destination.minutes, town, directory)
+  mark = if destination.is_duty { @phrases.say(:on_duty) } else { "" }
+
+  details: [Str; 4] = [pharmacy.address, place, pharmacy.phone, mark]
+  var rest = ""
+  for detail in details {
+    if not detail.is_empty() { rest.add(" · {detail}") }
   }
 
-  mark = if destination.is_duty { @phrases.say(:on_duty) } else { "" }
-  [pharmacy.address, place, pharmacy.phone, mark].filter(text => not text.is_empty()).join(" · ")
+  GuideLine { times, pharmacy, rest }
 }

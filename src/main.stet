@@ -147,19 +147,8 @@ fn guide(folder: Path, id: Str, language: Language, date: Date) {
     else fail Failure.mistake("towns.csv has no id {id}")
   edition = load_edition(folder, language, year)
 
-  var lines = List<Text>()
-  for stretch in survey.guide(town, date.day_of_year() - 1) {
-    place = if stretch.destination is some(found) {
-      name = survey.directory.pharmacies[found.pharmacy].name
-      "{name} · {edition.details(found, town, survey.directory)}"
-    } else {
-      edition.phrases.say(:all_shut)
-    }
-
-    lines.push("{edition.hours([stretch.span])} {place}")
-  }
-
-  print_lines(lines)
+  stretches = survey.guide(town, date.day_of_year() - 1)
+  print_lines(stretches.map(stretch => edition.stretch(stretch, town, survey.directory).text()))
   warn_if_no_holidays(survey.directory, year)
 }
 

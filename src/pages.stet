@@ -5,7 +5,7 @@ import parallel
 import text_search
 import ./alternatives { Advice, Suggestion }
 import ./date_picker
-import ./directory { Directory }
+import ./directory { Directory, Pharmacy }
 import ./edition { Edition }
 import ./facts { Facts, Guide, Listing, Referral, Survey }
 import ./guide { Stretch }
@@ -230,16 +230,21 @@ fn Printer.advice(self, advice: Advice, town: Size, nowhere: Phrase) -> Html {
   "{first}<p>{@say(:other_times)} {@suggestion(second, town)}</p>"
 }
 
+type PageKind = town_page | guide_page
+
+fn Printer.listing_link(self, pharmacy: Pharmacy, from: PageKind) -> Html {
+  page = @directory.towns[pharmacy.town].id
+  match from {
+    :town_page => "<a href='./{page}.html#{pharmacy.id}'>{pharmacy.name}</a>"
+    :guide_page => "<a href='../towns/{page}.html#{pharmacy.id}'>{pharmacy.name}</a>"
+  }
+}
+
 fn Printer.suggestion(self, suggestion: Suggestion, town: Size) -> Html {
   pharmacy = @directory.pharmacies[suggestion.pharmacy]
-  page = @directory.towns[pharmacy.town].id
-  link: Html = "<a href='./{page}.html#{pharmacy.id}'>{pharmacy.name}</a>"
-  var place = ", {@town_name(pharmacy.town)}"
-  if pharmacy.town != town {
-    place.add(" ({@edition.phrases.say(:travel_time, ["{suggestion.minutes}"])})")
-  }
-
-  "{link}{place}<br><span class='hours'>{@edition.hours(suggestion.hours)}</span>"
+  link = @listing_link(pharmacy, from: :town_page)
+  place = @edition.place(pharmacy, suggestion.minutes, town, @directory)
+  "{link}, {place}<br><span class='hours'>{@edition.hours(suggestion.hours)}</span>"
 }
 
 fn Printer.guide_page(self, town: Size, guides: [Guide]) -> Html {
@@ -274,10 +279,7 @@ fn Printer.guide_page(self, town: Size, guides: [Guide]) -> Html {
 }
 
 fn Printer.stretch(self, stretch: Stretch, town: Size) -> Html {
-  times = @edition.hours([stretch.span])
-  destination = stretch.destination else return "<li><b>{times}</b> {@say(:all_shut)}</li>\n"
-  pharmacy = @directory.pharmacies[destination.pharmacy]
-  page = @directory.towns[pharmacy.town].id
-  link: Html = "<a href='../towns/{page}.html#{pharmacy.id}'>{pharmacy.name}</a>"
-  "<li><b>{times}</b> {link} · {@edition.details(destination, town, @directory)}</li>\n"
+  line = @edition.stretch(stretch, town, @directory)
+  link: Html = line.pharmacy.map(pharmacy => @listing_link(pharmacy, from: :guide_page)) else ""
+  "<li><b>{line.times}</b> {link}{line.rest}</li>\n"
 }
