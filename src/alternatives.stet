@@ -1,6 +1,6 @@
 // Chooses the pharmacy to go to on a closed day.
 
-import ./calendar { Calendar }
+import ./calendar { Calendar, is_daytime }
 import ./hours { Hours, covers, midnight, minutes_in }
 import ./year { Day }
 
@@ -56,7 +56,7 @@ spec fn offers(calendar: Calendar, day: Day, need: Need) -> Bool {
   match need {
     :any_open_minute => any minute in 0..midnight { calendar.is_open_at(day, minute) }
     :an_opening => any minute in 0..midnight { calendar.begun_on_covers(day, minute) }
-    :daytime => any minute in 9 * 60..17 * 60 { calendar.is_open_at(day, minute) }
+    :daytime => calendar.has_daytime_hours(day)
   }
 }
 
@@ -97,7 +97,7 @@ spec fn Nearby.is_truthful(
 }
 
 spec fn Suggestion.shows_daytime_hours(self) -> Bool {
-  any minute in 9 * 60..17 * 60 { covers(@hours, minute) }
+  any minute: Int { is_daytime(minute) and covers(@hours, minute) }
 }
 
 // Whether `found` is nearer than the other pharmacy. If they're equally near, the one that's open
@@ -180,14 +180,12 @@ pub fn Nearby.advise(self, calendars: [Calendar], day: Day, closed: Size?) -> Ad
   // If a door within reach is open by day, a reader is shown daytime hours that are no further,
   // however the editor wrote them. Once they've been shown some, they aren't sent on elsewhere.
   claim every other in 0..calendars.size {
-    every minute in 9 * 60..17 * 60 {
-      if other != closed
-          and calendars[other].is_open_at(day, minute)
-          and @times[other] is some(minutes) {
-        (result.other_times else result.nearest) is some(found)
-          and found.shows_daytime_hours()
-          and found.minutes <= minutes
-      }
+    if other != closed
+        and @times[other] is some(minutes)
+        and offers(calendars[other], day, :daytime) {
+      (result.other_times else result.nearest) is some(found)
+        and found.shows_daytime_hours()
+        and found.minutes <= minutes
     }
   }
 

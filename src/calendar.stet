@@ -24,6 +24,14 @@ pub spec fn Calendar.is_open_at(self, day: Int, minute: Int) -> Bool {
       or (day == 0 and minute < @carried_over))
 }
 
+// The claims' own statement of daytime. It mustn't use `daytime_begins` and `daytime_ends`, or a
+// slip in those would change the claims too.
+pub spec fn is_daytime(minute: Int) -> Bool { 9 * 60 <= minute < 17 * 60 }
+
+pub spec fn Calendar.has_daytime_hours(self, day: Int) -> Bool {
+  any minute: Int { is_daytime(minute) and @is_open_at(day, minute) }
+}
+
 pub spec fn Calendar.open_minutes(self, day: Int) -> Int {
   range_list(0, midnight).count(minute => @is_open_at(day, minute))
 }
@@ -85,13 +93,14 @@ const daytime_ends = 17 * 60
 // If it isn't, this date is a closed day.
 pub fn Calendar.is_open_by_day(self, day: Day) -> Bool {
   require day < @regular.size
-  claim result == any minute in 9 * 60..17 * 60 { @is_open_at(day, minute) }
+  claim result == @has_daytime_hours(day)
 
+  prove is_daytime(daytime_begins)  // A night that lasts past it is open in that minute.
   @night_before_ends(day) > daytime_begins or is_by_day(@regular[day]) or is_by_day(@duty[day])
 }
 
 fn is_by_day(open: Hours) -> Bool {
-  claim result == any minute in daytime_begins..daytime_ends { covers(open, minute) }
+  claim result == any minute: Int { is_daytime(minute) and covers(open, minute) }
 
   prove every span in open {
     if span.start < daytime_ends and span.end > daytime_begins {

@@ -52,9 +52,7 @@ pub fn Survey.facts(self, town: Size) -> Facts {
   claim if result is :listings(listings) {
     every listing in listings {
       every day in 0..@year.size() {
-        listing.lists_as_closed(day) == every minute in 9 * 60..17 * 60 {
-          not listing.schedule.expand(@year).is_open_at(day, minute)
-        }
+        listing.lists_as_closed(day) == not listing.schedule.expand(@year).has_daytime_hours(day)
       }
     }
   }
@@ -89,9 +87,7 @@ pub fn Survey.facts(self, town: Size) -> Facts {
 
 // With no pharmacy, every day is a closed day.
 fn Survey.is_closed(self, pharmacy: Size?, day: Day) -> Bool {
-  claim result
-    == (pharmacy is not some(at)
-      or not any minute in 9 * 60..17 * 60 { @calendars[at].is_open_at(day, minute) })
+  claim result == (pharmacy is not some(at) or not @calendars[at].has_daytime_hours(day))
 
   pharmacy is not some(at) or not @calendars[at].is_open_by_day(day)
 }
