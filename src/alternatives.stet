@@ -166,42 +166,24 @@ pub fn Nearby.advise(self, calendars: [Calendar], day: Day, closed: Size?) -> Ad
   claim if result.nearest is some(found) { @is_truthful(found, calendars, day, closed) }
   claim if result.other_times is some(found) { @is_truthful(found, calendars, day, closed) }
 
-  // If any other within reach is open for even a minute, there's a suggestion, and it's no further.
+  // Which comes first: of all within reach that are open for even a minute, none is nearer or wins
+  // a tie with it.
   claim every other in 0..calendars.size {
-    every minute in 0..midnight {
-      if other != closed
-          and calendars[other].is_open_at(day, minute)
-          and @times[other] is some(minutes) {
-        result.nearest is some(found) and found.minutes <= minutes
-      }
+    if other != closed
+        and @times[other] is some(minutes)
+        and offers(calendars[other], day, :any_open_minute) {
+      result.nearest is some(first) and wins_over(first, other, minutes, calendars, day)
     }
   }
 
-  // If a door within reach is open by day, a reader is shown daytime hours that are no further,
-  // however the editor wrote them. Once they've been shown some, they aren't sent on elsewhere.
+  // When there has to be a second: nobody is left with only night hours if another is open by day,
+  // nor with just the end of a night if another opens at all. They go no further than they need to.
   claim every other in 0..calendars.size {
     if other != closed
         and @times[other] is some(minutes)
         and offers(calendars[other], day, :daytime) {
       (result.other_times else result.nearest) is some(found)
         and found.shows_daytime_hours()
-        and found.minutes <= minutes
-    }
-  }
-
-  claim if result.nearest is some(first) and first.shows_daytime_hours() {
-    result.other_times is none
-  }
-
-  // Nobody is left with only night hours if another pharmacy is open by day, nor with just the
-  // early end of a night if another opens at all. They're sent no further for that than they have
-  // to be.
-  claim every other in 0..calendars.size {
-    if other != closed
-        and @times[other] is some(minutes)
-        and offers(calendars[other], day, :daytime) {
-      (result.other_times else result.nearest) is some(found)
-        and offers(calendars[found.pharmacy], day, :daytime)
         and found.minutes <= minutes
     }
   }
@@ -216,24 +198,20 @@ pub fn Nearby.advise(self, calendars: [Calendar], day: Day, closed: Size?) -> Ad
     }
   }
 
-  // The second suggestion is the one exception to "none that's open is nearer". There is none
-  // unless it's open by day and the first isn't, or it opens at all and the first doesn't.
+  // When there mustn't be: once a reader has been shown daytime hours, or if it would offer neither
+  // those nor an opening that the first lacks.
+  claim if result.nearest is some(first) and first.shows_daytime_hours() {
+    result.other_times is none
+  }
+
   claim if result.other_times is some(second) {
     result.nearest is some(first)
       and (improves_on(calendars[second.pharmacy], calendars[first.pharmacy], day, :daytime)
         or improves_on(calendars[second.pharmacy], calendars[first.pharmacy], day, :an_opening))
   }
 
-  // Ties are settled in the same way for both. The second competes with those that are open by day
-  // if it is, and otherwise with those that open at all.
-  claim every other in 0..calendars.size {
-    if other != closed
-        and @times[other] is some(minutes)
-        and offers(calendars[other], day, :any_open_minute) {
-      result.nearest is some(first) and wins_over(first, other, minutes, calendars, day)
-    }
-  }
-
+  // Which comes second: it competes with those that are open by day if it is, and otherwise with
+  // those that open at all. Ties are settled as for the first.
   claim if result.other_times is some(second) {
     every other in 0..calendars.size {
       if other != closed
