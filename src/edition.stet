@@ -4,7 +4,7 @@
 import ./directory { Directory, Pharmacy }
 import ./guide { Stretch }
 import ./hours { Hours }
-import ./phrases { Phrases }
+import ./phrases { Language, Phrases }
 import ./reading
 import ./schedule { Schedule }
 import ./sheet { Mistake }
@@ -12,6 +12,11 @@ import ./wording { Writer }
 import ./year { Day, Year }
 
 pub data Edition { phrases: Phrases, year: Year }
+
+// `file` returns the text of the file with that name.
+pub fn Edition.load<E>(language: Language, year: Year, file: fn(Str) -> Text fails E) -> Edition {
+  Edition { phrases: Phrases.parse(language, file(language.file())), year }
+}
 
 fn Edition.writer(self) -> Writer { Writer { phrases: @phrases, year: @year } }
 

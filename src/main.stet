@@ -7,7 +7,7 @@ import ./edition { Edition }
 import ./facts { Survey }
 import ./hours
 import ./pages
-import ./phrases { Language, Phrases }
+import ./phrases { Language }
 import ./publish { HoldsSource, NotOurs }
 import ./reading { Unreadable }
 import ./schedule
@@ -17,8 +17,9 @@ import ./year { Year, YearNumber }
 // Makes a pharmacy directory in German, French, Italian and Romansh from the CSV files in FOLDER.
 type Command =
   | build(folder: cli.File, Site)  // write the town pages in all four languages
-  | show(folder: cli.File, pharmacy: Text, Wording)  // print one pharmacy's schedule
-  | expand(folder: cli.File, Wording)  // list each date's hours, from a schedule on standard input
+  | show(folder: cli.File, pharmacy: Text, EditionChoice)  // print one pharmacy's schedule
+  // list each date's hours, from a schedule on standard input
+  | expand(folder: cli.File, EditionChoice)
   | guide(folder: cli.File, town: Text, Visit)  // print where to go at each hour of a date
 
 data Site {
@@ -26,7 +27,7 @@ data Site {
   out: cli.File,     // the pages go in DIR/YEAR, in place of the last build's
 }
 
-data Wording {
+data EditionChoice {
   year: YearNumber,    // the year that the directory covers
   language: Language,  // the edition's language
 }
@@ -38,7 +39,7 @@ data Visit {
 
 Command is cli.Cli
 Site is cli.Cli { year as "--year YEAR", out as "--out DIR" }
-Wording is cli.Cli { year as "--year YEAR", language as "--language" }
+EditionChoice is cli.Cli { year as "--year YEAR", language as "--language" }
 Visit is cli.Cli { date as "--date DATE", language as "--language" }
 
 type Failure = mistake(Text) | cant_read(Text) | cant_write(Text)
@@ -56,19 +57,18 @@ fn read_source(folder: Path, name: Str) -> Text {
 type Source { survey: Survey, editions: List<Edition>, files: Map<Text, Text> }
 
 fn Source.load(folder: Path, year: Year) -> Source {
-  var files = Map<Text, Text>(), editions = List<Edition>()
-  directory = Directory.load(year, name => {
-    files[name] = read_source(folder, name)
-    files[name]
+  var files = Map<Text, Text>()
+  directory = Directory.load(year, name => read_and_keep(folder, name, edit files))
+  editions = Language.all.map(language => {
+    Edition.load(language, year, name => read_and_keep(folder, name, edit files))
   })
 
-  for language in Language.all {
-    text = read_source(folder, language.file())
-    editions.push(Edition { phrases: Phrases.parse(language, text), year })
-    files[language.file()] = text
-  }
-
   Source { survey: Survey.new(directory, year), editions, files }
+}
+
+fn read_and_keep(folder: Path, name: Str, edit files: Map<Text, Text>) -> Text {
+  files[name] = read_source(folder, name)
+  files[name]
 }
 
 fn Source.is_current(self, folder: Path) -> Bool {
@@ -77,10 +77,6 @@ fn Source.is_current(self, folder: Path) -> Bool {
   }
 
   true
-}
-
-fn load_edition(folder: Path, language: Language, year: Year) -> Edition {
-  Edition { phrases: Phrases.parse(language, read_source(folder, language.file())), year }
 }
 
 fn print_lines(lines: [Text]) {
@@ -119,7 +115,7 @@ fn show(folder: Path, id: Str, language: Language, year: Year) {
   directory = Directory.load(year, name => read_source(folder, name))
   pharmacy = directory.pharmacies.first_where(each => each.id == id)
     else fail Failure.mistake("pharmacies.csv has no id {id}")
-  edition = load_edition(folder, language, year)
+  edition = Edition.load(language, year, name => read_source(folder, name))
   print_lines(edition.schedule(schedule.condense(pharmacy.timetable, year)))
   warn_if_no_holidays(directory, year)
 }
@@ -127,7 +123,7 @@ fn show(folder: Path, id: Str, language: Language, year: Year) {
 // It reads nothing of FOLDER but the phrase table, so the minutes come from the printed lines
 // alone.
 fn expand(folder: Path, language: Language, year: Year) {
-  edition = load_edition(folder, language, year)
+  edition = Edition.load(language, year, name => read_source(folder, name))
   input = io.read_stdin() catch e { fail Failure.cant_read("{e.unquoted()}") }
   text = input.utf8() else fail Failure.mistake("the schedule isn't UTF-8")
   lines = text.lines().map(line => sheet.tidy(line)).filter(line => not line.is_empty())
@@ -145,7 +141,7 @@ fn guide(folder: Path, id: Str, language: Language, date: Date) {
   survey = Survey.new(Directory.load(year, name => read_source(folder, name)), year)
   town = survey.directory.towns.find_where(each => each.id == id)
     else fail Failure.mistake("towns.csv has no id {id}")
-  edition = load_edition(folder, language, year)
+  edition = Edition.load(language, year, name => read_source(folder, name))
 
   stretches = survey.guide(town, date.day_of_year() - 1)
   print_lines(stretches.map(stretch => edition.stretch(stretch, town, survey.directory).text()))
