@@ -3,66 +3,53 @@
 
 import io
 
-// This file shows that a build made a folder. It's the first to be written and the last to be
-// removed, so even a build that's killed leaves no other file without it.
+// This file shows that a build made a folder. No build touches a folder that has files but lacks
+// it.
 const marker = ".opening-hours"
 
 pub data NotOurs { folder: Text }
 pub data HoldsSource { folder: Text, file: Text }
 
-// All that a build may replace or remove: the pages, their draft, and where the old pages wait on a
-// disk that can't swap folders.
-fn folder_names(name: Str) -> [Text; 3] { [copy name, ".{name}.draft", ".{name}.old"] }
+// The names of all that a build may replace or remove in the output folder.
+data Folders {
+  pages: Text,
+  draft: Text,  // Where the new pages are written, and where old ones go to be removed.
+  aside: Text,  // Where the old pages wait, on a disk that can't swap folders.
+}
+
+fn Folders.all(self) -> [Str; 3] { [@pages, @draft, @aside] }
 
 // `sources` are the files that the site is made from, and `fill` is given a function that saves one
 // file of it. Builds take turns, in no set order, and no other can publish between the call of
 // `fill` and the end of this one.
 pub fn replace<E>(
-  out: Path,
+  out_path: Path,
   name: Str,
   sources: [Path],
   fill: fn(fn(Str, [u8]) fails io.Error) fails E | io.Error,
 ) {
-  folder = io.Folder.open_or_create(out)
-  _lock = folder.lock()
-  check_sources(out, name, sources)
-  names = folder_names(name)
-  for used in names {
-    if is_foreign(folder, used) { fail NotOurs { folder: folder.name_of(used) } }
-  }
+  folders = Folders { pages: name, draft: ".{name}.draft", aside: ".{name}.old" }
+  out = io.Folder.open_or_create(out_path)
+  _lock = out.lock()
 
-  [_, draft, aside] = names
-  put_back(folder, aside, name)
-  has_old = folder.exists(name)
-  clear_up(folder, draft, aside)  // A run that was killed may have left either.
+  folders.check_sources(out_path, sources)
+  folders.check_ours(out)
+  has_old_pages = folders.recover(out)
   {
-    write_draft(folder, draft, fill)
-    check_sources(out, name, sources)  // The editor may have moved one in the meantime.
+    folders.write_draft(out, fill)
+    folders.check_sources(out_path, sources)  // The editor may have moved one in the meantime.
   } catch e {
-    try_to_clear_up(folder, draft, aside)
+    folders.try_to_clear_up(out)
     fail e
   }
 
-  if not has_old { return folder.rename_new(draft, name) }
-
-  if not folder.swap(draft, name) {
-    // This disk can't swap folders, so there's a moment with no pages.
-    {
-      folder.rename_new(name, aside)
-      folder.rename_new(draft, name)
-    } catch e {
-      put_back(folder, aside, name)
-      fail e
-    }
-  }
-
-  try_to_clear_up(folder, draft, aside)
+  folders.put_draft_in_place(out, has_old_pages)
 }
 
-// Fails if one of the sources really lies in a folder that's replaced, through whatever links.
-fn check_sources(out: Path, name: Str, sources: [Path]) {
-  for used in folder_names(name) {
-    folder: Path = "{out}/{used}"
+// Fails if one of the sources really lies in one of the folders, through whatever links.
+fn Folders.check_sources(self, out_path: Path, sources: [Path]) {
+  for name in @all() {
+    folder: Path = "{out_path}/{name}"
     if not io.exists(folder) { continue }
     for file in sources {
       if io.is_within(file, folder) {
@@ -72,54 +59,84 @@ fn check_sources(out: Path, name: Str, sources: [Path]) {
   }
 }
 
-fn is_foreign(folder: io.Folder, name: Str) -> Bool {
-  folder.exists(name)
-    and not folder.exists("{name}/{marker}")
-    and not folder.list_names(name).is_empty()
+// Fails if one of the folders isn't empty, and no build made it.
+fn Folders.check_ours(self, out: io.Folder) {
+  for name in @all() {
+    if not out.exists(name) or out.exists("{name}/{marker}") { continue }
+    if not out.list_names(name).is_empty() { fail NotOurs { folder: out.name_of(name) } }
+  }
+}
+
+// Undoes whatever a run that was killed has left. Returns whether there are old pages, which is
+// settled now so that a folder that someone makes in their place during the build isn't replaced.
+fn Folders.recover(self, out: io.Folder) -> Bool {
+  @put_back(out)
+  has_old_pages = out.exists(@pages)
+  @clear_up(out)
+  has_old_pages
+}
+
+fn Folders.write_draft<E>(
+  self,
+  out: io.Folder,
+  fill: fn(fn(Str, [u8]) fails io.Error) fails E | io.Error,
+) {
+  out.make_folders(@draft)
+
+  // The marker comes first, or a run that's killed here would leave a draft that the next one
+  // refuses. That rules out a save, which would begin with a temporary file of another name.
+  out.open_to_write("{@draft}/{marker}").add("Each build replaces this whole folder.\n")
+  fill((path, contents) => {
+    full_path = "{@draft}/{path}"
+    out.make_folders(full_path.cut_last('/').0, durable: false)
+    out.save(full_path, contents, durable: false)
+  })
+
+  out.sync_tree(@draft)
+}
+
+fn Folders.put_draft_in_place(self, out: io.Folder, has_old_pages: Bool) {
+  if not has_old_pages { return out.rename_new(@draft, @pages) }
+
+  if not out.swap(@draft, @pages) {
+    // This disk can't swap folders, so there's a moment with no pages.
+    {
+      out.rename_new(@pages, @aside)
+      out.rename_new(@draft, @pages)
+    } catch e {
+      @put_back(out)
+      fail e
+    }
+  }
+
+  @try_to_clear_up(out)
 }
 
 // Restores the old pages if they were moved aside, and no new ones took their place.
-fn put_back(folder: io.Folder, aside: Str, name: Str) {
-  if folder.exists(aside) and not folder.exists(name) { folder.rename_new(aside, name) }
-}
-
-fn write_draft<E>(
-  folder: io.Folder,
-  draft: Str,
-  fill: fn(fn(Str, [u8]) fails io.Error) fails E | io.Error,
-) {
-  folder.make_folders(draft)
-
-  // A save would begin with a temporary file of another name.
-  folder.open_to_write("{draft}/{marker}").add("Each build replaces this whole folder.\n")
-  fill((path, contents) => {
-    full_path = "{draft}/{path}"
-    folder.make_folders(full_path.cut_last('/').0, durable: false)
-    folder.save(full_path, contents, durable: false)
-  })
-
-  folder.sync_tree(draft)
-}
-
-// Old pages are renamed before they're removed, so that a part of them is never put back.
-fn clear_up(folder: io.Folder, draft: Str, aside: Str) {
-  remove_draft(folder, draft)
-  if folder.exists(aside) {
-    folder.rename_new(aside, draft)
-    remove_draft(folder, draft)
-  }
-}
-
-fn remove_draft(folder: io.Folder, draft: Str) {
-  if not folder.exists(draft) { return }
-  for name in folder.list_names(draft) {
-    if name != marker { folder.remove_tree("{draft}/{name}") }
-  }
-
-  folder.remove_tree(draft)
+fn Folders.put_back(self, out: io.Folder) {
+  if out.exists(@aside) and not out.exists(@pages) { out.rename_new(@aside, @pages) }
 }
 
 // What's left over does no harm to the pages, and the next run tries again.
-fn try_to_clear_up(folder: io.Folder, draft: Str, aside: Str) {
-  clear_up(folder, draft, aside) catch e { Log.line("opening-hours: couldn't clear up: {e}") }
+fn Folders.try_to_clear_up(self, out: io.Folder) {
+  @clear_up(out) catch e { Log.line("opening-hours: couldn't clear up: {e}") }
+}
+
+// Old pages are renamed before they're removed, so that a part of them is never put back.
+fn Folders.clear_up(self, out: io.Folder) {
+  @remove_draft(out)
+  if out.exists(@aside) {
+    out.rename_new(@aside, @draft)
+    @remove_draft(out)
+  }
+}
+
+// The marker goes last, or a run that's killed here would leave a draft that the next one refuses.
+fn Folders.remove_draft(self, out: io.Folder) {
+  if not out.exists(@draft) { return }
+  for name in out.list_names(@draft) {
+    if name != marker { out.remove_tree("{@draft}/{name}") }
+  }
+
+  out.remove_tree(@draft)
 }
