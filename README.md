@@ -1,24 +1,28 @@
 # Opening Hours In Four Languages
 
-Turns an editor's CSV files into a Swiss pharmacy directory for one year, with a page for each town in
-German, French, Italian and Romansh. Each schedule is condensed to a few lines, and each closed day
-names the nearest other pharmacy that's open, with its hours and the travel time. A closed day is a
-date on which the door is shut from 09:00 to 17:00, even if it's open at night. Each town also has a
-guide, which says where to go at any hour of any date.
+This program makes a Swiss pharmacy directory for one year from an editor's CSV files. It writes a web
+page for each town in German, French, Italian and Romansh.
 
-## Running it
+A town's page states each pharmacy's opening hours in a few lines. For each closed day, it names the
+nearest other pharmacy that's open, with its hours and the travel time. A closed day is a date on which
+the door is shut from 09:00 to 17:00, even if it's open at night. Each town also has a guide, which says
+where to go at any hour of any date.
+
+## Making the directory
+
+Run these from the project's folder. The first compiles the program, and the second makes the pages for
+2027 from the files in example/.
 
     stet build -o tmp/opening-hours
     tmp/opening-hours build example --year 2027 --out tmp/site
 
-Open tmp/site/2027/index.html. Each build replaces that year's whole folder, so keep nothing else in it.
-It also uses and removes .2027.draft and .2027.old beside that folder. It exits with 3 and changes
-nothing if one of the three holds a file that it reads, even through a link, or isn't empty and wasn't
-made by a build. Builds for the same output take turns, and the pages that are left show every edit
-that was saved before any successful one began.
+The build prints nothing if all is well. Open tmp/site/2027/index.html to read the pages. Each build
+replaces that year's whole folder, so keep nothing else in it.
 
-2,100 towns and 1,800 pharmacies take about twelve seconds on four cores. With varied hours and duty,
-their pages take about 2 GB, and a build needs room for the old ones beside the new.
+To make your own directory, copy example/, change the files as "The editor's files" describes, and name
+your copy in place of `example`. This page and `--help` call that folder FOLDER.
+
+## Looking at one schedule or guide
 
 `show` prints one schedule. `expand` turns printed lines back into each date's hours, using only the
 phrase table. If the year's last night runs past midnight, it adds a line for what's left of that.
@@ -52,15 +56,10 @@ The last stretch runs on past midnight until its door shuts, its duty mark chang
 opens, and lasts 24 hours at most. It makes no difference on which date the hours after midnight begin.
 The next date's guide begins at 00:00 all the same, and may name another pharmacy that's just as near.
 
-The program exits with 1 for a mistake in the input or an unknown town or pharmacy, 2 for a wrong option
-or a file that can't be read, and 3 if the pages can't be written. A link that leaves FOLDER is refused
-with exit 2, wherever it leads. If no pharmacy has a holiday in the year, as with last year's files, a
-`build`, `show` or `guide` that succeeds warns of it on standard error.
-
 ## The editor's files
 
-Start from a copy of example/. Its pharmacies are made up, and no native speaker has checked its
-phrases. The files are UTF-8, with commas or semicolons. Other columns than these are ignored.
+FOLDER has the files below. They're UTF-8, with commas or semicolons, and any other columns are ignored.
+The example's pharmacies are made up, and no native speaker has checked its phrases.
 
 | File | Columns | Notes |
 |-|-|-|
@@ -86,6 +85,28 @@ phrases. The files are UTF-8, with commas or semicolons. Other columns than thes
   the last night of the year before, if it runs into this one.
 - **A season** changes only the days that it names. One period may lie inside another, and then the
   shorter one counts. Any other two rows for the same day are refused.
+
+## Errors and warnings
+
+The program exits with 1 for a mistake in the input or an unknown town or pharmacy, 2 for a wrong option
+or a file that can't be read, and 3 if the pages can't be written. A link that leaves FOLDER is refused
+with exit 2, wherever it leads.
+
+If no pharmacy has a holiday in the year, as with last year's files, a `build`, `show` or `guide` that
+succeeds warns of it on standard error.
+
+## The output folder
+
+Beside the year's folder, such as 2027, a build uses and removes .2027.draft and .2027.old. It exits
+with 3 and changes nothing if one of the three holds a file that it reads, even through a link, or isn't
+empty and wasn't made by a build.
+
+Builds for the same output take turns, and the pages that are left show every edit that was saved before
+any successful one began.
+
+A build of 2,100 towns and 1,800 pharmacies takes about ten seconds on four cores, though some files
+make it take a minute or more. How much room the pages need depends on the files too. At that size they
+have measured from 0.5 GB to 5.4 GB, and a build needs room for the old ones beside the new.
 
 ## What's proved, checked and tested
 
@@ -141,30 +162,31 @@ These rules for guides leave out all hours that begin in the next year, even if 
 after midnight on 31 December, a nearer pharmacy may be open, or a door may stay open longer than the
 guide says.
 
-**Checked on every run:** each schedule, list of dates and set of hours is read back from its printed
+**Checked on every run.** Each schedule, list of dates and set of hours is read back from its printed
 text in each language. If one comes back different, the build stops and the old pages stay. `guide`
 checks its times in the same way before it prints any. The text is read with the same phrase table
 that wrote it, so this catches an ambiguous phrase, but not a wrong one, such as "Dienstag" for `mon`.
 
-**Only tested:**
-- Reading the files. That includes what a cell of days or hours means, which hours are refused, which
-  pharmacy a row belongs to, which holidays a town has, that a time holds for the way back, and that a
-  `holiday` row is accepted if it has a holiday or reaches into another year. It also includes that no
-  row is skipped, so that a bad one stops the run.
-- That a phrase such as "except Thursday afternoon" means to a reader what it means to the proof, and
-  that each page prints all of its facts in the right places, the same in all four editions. The
-  scripts in test/, which need Python 3, compare the built pages with an independent model.
-- That `guide` takes the town and the date that were asked for, that it and the guide pages word each
-  stretch rightly and alike, and that each date in the calendar leads to its guide. The same scripts
-  check those. The calendar's style is made to fit a phone, but no test lays it out in a browser.
-- That a week has no shorter split into clauses, and that a season keeps its line if a row of a few
-  days has the same hours. Seasons are chosen by rules of thumb.
-- That `build`, `show` and `guide` warn of a year with no holidays.
-- That a build leaves alone the files that it reads, also through links, and replaces no folder that
-  it didn't make.
-- That builds which overlap all succeed, and that none undoes a correction.
-- That a failed or interrupted build leaves all the old pages or all the new ones. This is tested on
+**Only tested.** No proof covers the following.
+- Reading the files is only tested. That includes what a cell of days or hours means, which hours are
+  refused, which pharmacy a row belongs to, which holidays a town has, that a time holds for the way
+  back, and that a `holiday` row is accepted if its town has a holiday then or it reaches into another
+  year. It also includes that no row is skipped, so that a bad one stops the run.
+- A phrase such as "except Thursday afternoon" means to a reader what it means to the proof, and each
+  page prints all of its facts in the right places, the same in all four editions. The scripts in test/,
+  which need Python 3, compare the built pages with an independent model.
+- `guide` takes the town and the date that were asked for, it and the guide pages word each stretch
+  rightly and alike, and each date in the calendar leads to its guide. The same scripts check those. The
+  calendar's style is made to fit a phone, but no test lays it out in a browser.
+- A week has no shorter split into clauses, and a season keeps its line if a row of a few days has the
+  same hours. Seasons are chosen by rules of thumb.
+- `build`, `show` and `guide` warn of a year with no holidays.
+- A build leaves alone the files that it reads, also through links, and replaces no folder that it
+  didn't make. It refuses a link that leaves FOLDER.
+- Builds that overlap all succeed, and none undoes a correction.
+- A failed or interrupted build leaves all the old pages or all the new ones. This is tested on
   simulated disks, including ones that can't swap two folders. There, a build that's killed at the
   wrong moment leaves no pages until the next one puts the old ones back.
 
+`stet prove --thorough` checks the proofs, and `stet test --thorough --scripts` runs the tests.
 Nothing can check that a translation is right. NOTES.md has the finer rules.
