@@ -180,6 +180,8 @@ fn until_midnight(nearby: Nearby, doors: [Frozen<Door>]) -> List<Stretch> {
   while start < midnight {
     // The stretches so far divide the time up to `start`.
     invariant 0 <= start <= midnight and divide(found, start)
+
+    // None of them reaches beyond it.
     invariant every stretch in found { stretch.span.end <= start }
 
     // The last of them reaches just that far.
